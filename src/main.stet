@@ -1,0 +1,3 @@
+import ./calendar
+
+fn main() { Console.print("A year has {calendar.days_in_year} days.") }
