@@ -1,0 +1,70 @@
+// A world's sky, and where everything in it stands on a given day.
+import json { Json }
+import ./calendar { Calendar, Day }
+import ./lore { Figure, Sign }
+import ./orbits { Degree, Orbit }
+
+// A body is strong while it's in its `home` constellation.
+pub data Body { name: Text, figure: Figure, orbit: Orbit, home: Sign }
+
+// It reaches from `start` to where the next one starts.
+pub data Constellation { sign: Sign, name: Text, start: Degree }
+
+pub type Seed = Int
+
+// The sun is the first body, and the great moon is the second.
+pub data Sky {
+  seed: Seed,
+  world: Text,
+  calendar: Calendar,
+  bodies: List<Body>,
+  constellations: List<Constellation>,
+} where bodies.size >= 2 and is_zodiac(constellations)
+
+pub Sky is Json
+
+fn is_zodiac(constellations: [Constellation]) -> Bool {
+  constellations.size > 0
+    and constellations[0].start == 0
+    and every i in 1..constellations.size { constellations[i - 1].start < constellations[i].start }
+}
+
+pub data Position { body: Body, degree: Degree, constellation: Constellation, is_retrograde: Bool }
+
+// The degree after the last one of the constellation at this index.
+pub fn Sky.end_of(self, index: Size) -> Int { @constellations.get(index + 1)?.start else 360 }
+
+pub fn Sky.constellation_at(self, degree: Degree) -> Constellation {
+  index = @constellations.find_last_where(each => each.start <= degree)
+    else panic("the first constellation starts at 0")
+  @constellations[index]
+}
+
+pub fn Sky.position(self, body: Body, day: Day) -> Position uses nothing {
+  degree = body.orbit.degree(day)
+  Position {
+    body,
+    degree,
+    constellation: @constellation_at(degree),
+    is_retrograde: body.orbit.is_retrograde(day),
+  }
+}
+
+// Where every body stands on this day.
+pub fn Sky.chart(self, day: Day) -> List<Position> uses nothing {
+  @bodies.map(body => @position(body, day))
+}
+
+pub type Phase = new | waxing | full | waning
+
+// How a moon looks, which depends on how far ahead of the sun it is.
+pub fn Sky.phase(self, moon: Body, day: Day) -> Phase {
+  match (moon.orbit.degree(day) - @bodies[0].orbit.degree(day)).floor_mod(360) {
+    16..=164 => :waxing
+    165..=195 => :full
+    196..=344 => :waning
+    else => :new
+  }
+}
+
+pub fn Body.is_moon(self) -> Bool { @figure is :moon | :dark_moon }
