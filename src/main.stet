@@ -1,3 +1,71 @@
-import ./calendar
+// horoscopes [BOOK] [--seed N]
+//
+// Reads a line, answers it, and saves the book before it prints the answer. Nothing is held between
+// lines, so several people can consult one book at once.
+import cli
+import error
+import io
+import json
+import printf
+import ./book { Book }
+import ./commands
+import ./creation
+import ./sky { Seed }
 
-fn main() { Console.print("A year has {calendar.days_in_year} days.") }
+// Consults an astrologer on an invented world. Say help to her for what she can do.
+data Options {
+  book: cli.File?,  // where she keeps her records, which is horoscopes.json if you name none
+  seed: Seed?,      // the sky for a new book, which is random if you give none
+}
+
+Options is cli.Cli { book as "BOOK", seed as "--seed N" }
+
+fn read_book(saved: [u8]) -> Book {
+  json.decode_saved<Book>(saved) catch e { fail error.other("the book can't be read: {e}") }
+}
+
+// Starts a new book if there's none at this path.
+fn open_book(path: Path, seed: Seed?) -> Book {
+  new_book = Book.new(creation.create_sky(seed else Random.below(1_000_000)))
+  var opened = copy new_book
+  io.update(path, saved => {
+    opened = if saved is some(bytes) { read_book(bytes) } else { new_book }
+    json.encode(opened).into_bytes()
+  })
+
+  if seed is some(wanted) and wanted != opened.sky.seed {
+    fail error.other("that book's sky has seed {opened.sky.seed}, so name a new book for this one")
+  }
+
+  opened
+}
+
+fn answer(path: Path, line: [u8]) -> Text {
+  var reply = ""
+  io.update(path, saved => {
+    var book = read_book(saved else fail io.error(path, :missing))
+    reply = commands.respond(edit book, line)
+    json.encode(book).into_bytes()
+  })
+
+  reply
+}
+
+// A book may have come from someone else, so what's in it mustn't be able to drive the terminal.
+fn say(text: Str) {
+  for line in text.lines() { Console.print(printf.replace_control_chars(line)) }
+  Console.print("")
+}
+
+fn main() -> u8 {
+  options = cli.read<Options>("horoscopes") catch e { return cli.report(e) }
+  path: Path = if options.book is some(file) { file.path() } else { "horoscopes.json" }
+  say(commands.greeting(open_book(path, options.seed)))
+
+  var input = io.stdin()
+  while input.read_line() is some(line) and not commands.is_farewell(line) {
+    if not line.trim().is_empty() { say(answer(path, line)) }
+  }
+
+  0
+}

@@ -1,0 +1,63 @@
+// Plain descriptions of the sky.
+import ./calendar { Day, days_in_year }
+import ./prose { columns, paragraph }
+import ./sky { Body, Position, Sky }
+
+pub fn describe_world(sky: Sky) -> Text {
+  bodies: List<List<Text>> = sky.bodies.map(body => [
+    body.name,
+    body.figure.title,
+    "rules {body.figure.topic}",
+    describe_motion(body),
+  ])
+
+  var constellations = List<List<Text>>()
+  for index, each in sky.constellations {
+    residents = sky.bodies.filter(body => body.home == each.sign).map(body => body.name)
+    constellations.push([
+      "the {each.name}",
+      "{each.start}° to {sky.end_of(index) - 1}°",
+      "{each.sign.element}",
+      if residents.is_empty() { "" } else { "home of " + residents.join(", ") },
+    ])
+  }
+
+  months = List.filled_by(12, index => "{sky.calendar.months[index]} ({index + 1})")
+  "The lights above {sky.world} (seed {sky.seed}):\n"
+    + columns(bodies)
+    + "Its constellations:\n"
+    + columns(constellations)
+    + "Its months, of 30 days each:\n"
+    + columns(months.chunks(4).map(row => copy row))
+}
+
+fn describe_motion(body: Body) -> Text {
+  period = body.orbit.wheel.period
+  if body.figure.is_planet() and period == days_in_year { return "stays near the sun" }
+  "goes round in {period.with_commas()} days"
+}
+
+// A table of where everything stands on this day.
+pub fn describe_positions(sky: Sky, day: Day) -> Text {
+  rows: List<List<Text>> = sky.chart(day).map(position => [
+    position.body.name,
+    position.body.figure.title,
+    "{position.degree}°",
+    "in the {position.constellation.name}",
+    remarks(sky, position, day).join(", "),
+  ])
+
+  columns(rows, [:left, :left, :right])
+}
+
+fn remarks(sky: Sky, position: Position, day: Day) -> List<Text> {
+  var remarks = List<Text>()
+  if position.body.is_moon() { remarks.push(sky.phase(position.body, day).name) }
+  if position.is_retrograde { remarks.push("retrograde") }
+  if position.constellation.sign == position.body.home { remarks.push("at home") }
+  remarks
+}
+
+pub fn describe_day(sky: Sky, day: Day) -> Text {
+  paragraph("The sky on {sky.calendar.show(day)}:") + describe_positions(sky, day)
+}

@@ -1,0 +1,12 @@
+import ./book { Book }
+import ./commands
+import ./creation
+
+// Says each line in turn, and returns her last reply.
+pub fn tell(edit book: Book, lines: Str) -> Text {
+  var reply = ""
+  for line in lines.lines() { reply = commands.respond(edit book, line) }
+  reply
+}
+
+pub fn new_book(seed: Int = 7) -> Book { Book.new(creation.create_sky(seed)) }

@@ -1,0 +1,32 @@
+// These tests run the real main on a simulated machine.
+import server/scenarios { read_file, run_command, write_file }
+
+fn with_tool(scene: fn()) { scenarios.run(main, autostart: false, scene) }
+
+test "the sky and the date are the same in the next session" with scenarios {
+  with_tool(() => {
+    _ = run_command("", input: "today 412-3-17\n")
+    first = run_command("", input: "sky\n")
+    expect first.exit_code == 0 and first.stdout.contains(" 412:")
+    expect run_command("horoscopes.json", input: "\nsky 412-3-17\nquit\nsky\n") == first
+  })
+}
+
+test "a book keeps its own seed" with scenarios {
+  with_tool(() => {
+    expect run_command("book --seed 7").exit_code == 0
+    saved = read_file("book")
+    refused = run_command("book --seed 8", input: "next\n")
+    expect refused.exit_code == 1 and refused.stderr.contains("has seed 7")
+    expect read_file("book") == saved
+  })
+}
+
+test "a file that isn't a book is left alone" with scenarios {
+  with_tool(() => {
+    write_file("letter", "Dear Mira")
+    refused = run_command("letter", input: "next\n")
+    expect refused.exit_code == 1 and refused.stderr.contains("the book can't be read")
+    expect read_file("letter") == "Dear Mira"
+  })
+}
