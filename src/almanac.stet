@@ -1,4 +1,5 @@
-// Plain descriptions of the sky.
+// Plain descriptions of the sky. Every reading cites the sky through the functions here.
+import ./angles { Contact }
 import ./calendar { Day, days_in_year }
 import ./prose { columns, paragraph }
 import ./sky { Body, Position, Sky }
@@ -44,20 +45,33 @@ pub fn describe_positions(sky: Sky, day: Day) -> Text {
     position.body.figure.title,
     "{position.degree}°",
     "in the {position.constellation.name}",
-    remarks(sky, position, day).join(", "),
+    remarks(sky, position).join(", "),
   ])
 
   columns(rows, [:left, :left, :right])
 }
 
-fn remarks(sky: Sky, position: Position, day: Day) -> List<Text> {
+fn remarks(sky: Sky, position: Position) -> List<Text> {
   var remarks = List<Text>()
-  if position.body.is_moon() { remarks.push(sky.phase(position.body, day).name) }
+  if position.body.is_moon() { remarks.push(sky.phase(position.body, position.day).name) }
   if position.is_retrograde { remarks.push("retrograde") }
-  if position.constellation.sign == position.body.home { remarks.push("at home") }
+  if position.is_at_home() { remarks.push("at home") }
   remarks
 }
 
 pub fn describe_day(sky: Sky, day: Day) -> Text {
   paragraph("The sky on {sky.calendar.show(day)}:") + describe_positions(sky, day)
 }
+
+pub fn cite_place(position: Position) -> Text {
+  motion = if position.is_retrograde { "retrograde " } else { "" }
+  home = if position.is_at_home() { ", its home" } else { "" }
+  "{body_at(position)} is {motion}in the {position.constellation.name}{home}"
+}
+
+// The two labels say whose bodies these are, as in "Mira's ".
+pub fn cite_contact(contact: Contact, from_label: Str = "", to_label: Str = "") -> Text {
+  "{from_label}{body_at(contact.from)} is {contact.angle.aspect} {to_label}{body_at(contact.to)}"
+}
+
+fn body_at(position: Position) -> Text { "{position.body.name} at {position.degree}°" }

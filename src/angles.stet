@@ -1,6 +1,7 @@
 // The angles between two bodies that an astrologer finds meaningful.
 import json { Json }
 import ./orbits { Degree }
+import ./sky { Position }
 
 // How many degrees an angle may be from exact, and still count.
 pub const orb = 5
@@ -45,6 +46,36 @@ pub fn angle_between(a: Degree, b: Degree) -> Angle? {
   }
 
   none
+}
+
+// Two bodies at a meaningful angle. Only this module can make one.
+pub type Contact {
+  pub readonly from: Position,
+  pub readonly to: Position,
+  pub readonly angle: Angle,
+}
+  claim is_at_angle(@from.degree, @angle.aspect, @to.degree)
+
+// Every angle from a body of one chart to a body of the other.
+pub fn contacts(chart: [Position], other: [Position]) -> List<Contact> {
+  var found = List<Contact>()
+  for from in chart {
+    for to in other {
+      if angle_between(from.degree, to.degree) is some(angle) {
+        found.push(Contact { from, to, angle })
+      }
+    }
+  }
+
+  found
+}
+
+pub fn Contact.is_harmonious(self) -> Bool {
+  match @angle.aspect {
+    :sextile | :trine => true
+    :square | :opposite => false
+    :conjunct => not @from.body.figure.is_harsh and not @to.body.figure.is_harsh
+  }
 }
 
 expect angle_between(358, 2) == Angle { aspect: :conjunct, closeness: 2 }

@@ -1,9 +1,10 @@
 // Turns a line that the user typed into her reply.
-import unicode
 import ./almanac
-import ./book { Book }
+import ./book { Book, Character }
 import ./calendar { Day }
-import ./prose { Refusal, paragraph }
+import ./parsing { character, date_or_today, new_name, split_date, words_of }
+import ./prose { Refusal, columns, paragraph }
+import ./temperament
 
 const help = """
   The sky
@@ -11,6 +12,11 @@ const help = """
     sky [DATE]                where everything stands
     today [DATE]              tell or set the date in your story
     next [DAYS]               move on a day, or several
+  Your characters
+    born NAME DATE            enter a birthday, or correct one
+    people                    list them
+    forget NAME               strike one out
+    chart NAME                a birth chart and temperament
   A DATE is year-month-day, as in 974-3-17, or as she writes it, or yesterday,
   today or tomorrow. Say quit to leave. Everything is saved as you go.
 
@@ -31,16 +37,6 @@ pub fn respond(edit book: Book, line: [u8]) -> Text {
   obey(edit book, words_of(line)) catch refusal { paragraph(refusal.message) }
 }
 
-fn words_of(line: [u8]) -> List<Str> {
-  text = line.utf8() else fail Refusal { message: "I can only read UTF-8." }
-  words = unicode.words(text)
-  if words.any(word => word.chars.any(char => char.is_unsafe_to_print())) {
-    fail Refusal { message: "I can't read a line with control characters in it." }
-  }
-
-  words
-}
-
 fn obey(edit book: Book, words: [Str]) -> Text {
   verb = words.first() else return ""
   rest = words[1..]
@@ -50,15 +46,11 @@ fn obey(edit book: Book, words: [Str]) -> Text {
     "sky" => almanac.describe_day(book.sky, date_or_today(book, rest))
     "today" => set_today(edit book, date_or_today(book, rest))
     "next" => set_today(edit book, days_later(book.today, rest))
+    "born" => enter_birthday(edit book, rest)
+    "people" => list_people(book)
+    "forget" => forget(edit book, character(book, rest))
+    "chart" => temperament.read_chart(book.sky, character(book, rest))
     else => fail Refusal { message: "I don't know the word \"{verb}\". Say help for those I do." }
-  }
-}
-
-fn date_or_today(book: Book, words: [Str]) -> Day {
-  if words.is_empty() { return book.today }
-  book.sky.calendar.parse(words, book.today) else fail Refusal {
-    message: "\"{words.join(" ")}\" is no date of mine. Write year-month-day, as in 974-3-17. There "
-      + "are 12 months of 30 days.",
   }
 }
 
@@ -75,4 +67,29 @@ fn days_later(today: Day, words: [Str]) -> Day {
 fn set_today(edit book: Book, day: Day) -> Text {
   book.today = day
   "Today is {book.show(day)}.\n"
+}
+
+fn enter_birthday(edit book: Book, words: [Str]) -> Text {
+  (name_words, some(birthday)) = split_date(book, words) else fail Refusal {
+    message: "Give a name and a birthday, as in: born Mira 974-3-17. There are 12 months of 30 days.",
+  }
+
+  person = Character { name: new_name(book, name_words), birthday }
+  verb = if book.character(person.name) is none { "Entered" } else { "Corrected" }
+  book.enter(person)
+  sun = book.sky.chart(person.birthday)[0]
+  paragraph(
+    "{verb}: {person.name}, born {book.show(person.birthday)} under the "
+      + "{sun.constellation.name}."
+  )
+}
+
+fn list_people(book: Book) -> Text {
+  if book.characters.is_empty() { return "Nobody yet. Try: born Mira 974-3-17\n" }
+  columns(book.characters.map(person => [person.name, "born {book.show(person.birthday)}"]))
+}
+
+fn forget(edit book: Book, person: Character) -> Text {
+  book.forget(person.name)
+  paragraph("I have struck out {person.name}.")
 }

@@ -1,3 +1,4 @@
+import unicode
 import ./helpers { new_book, tell }
 
 test "the date can be set and moved on" {
@@ -14,6 +15,11 @@ test "a line that she refuses changes nothing" {
     ("today 1-13-1", "no date of mine"),
     ("next 0", "a number of days"),
     ("next 9223372036854775807", "The calendar ends"),
+    ("born Mira 974-2-31", "a name and a birthday"),
+    ("born 974-2-1", "I need a name"),
+    ("born Salt and Pepper 974-2-1", "A name can't"),
+    ("born Jam Tomorrow 974-2-1", "A name can't"),
+    ("chart Mira", "I know nobody"),
     ("sky \u{1b}[2J", "control characters"),
   )
 
@@ -25,4 +31,13 @@ test "a line that she refuses changes nothing" {
 test "any bytes get a reply" (line: List<u8>) {
   var book = new_book()
   expect respond(edit book, line) != "" or unicode.trim(line.utf8_lossy()) == ""
+}
+
+test "a character can be entered, corrected and forgotten, in any letter case" {
+  var book = new_book()
+  _ = tell(edit book, "born Élin  of the Fens 974-3-17\nborn Tobin 2 Frostwane -40")
+  expect tell(edit book, "born élin of the fens 975-3-17").starts_with("Corrected")
+  expect book.characters.map(person => person.birthday) == [-40 * 360 + 1, 975 * 360 + 76]
+  _ = tell(edit book, "forget ÉLIN OF THE FENS")
+  expect tell(edit book, "people") == "  Tobin  born 2 Frostwane -40\n"
 }

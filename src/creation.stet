@@ -3,6 +3,7 @@ import random { Rng }
 import ./calendar { Calendar, days_in_year }
 import ./lore { Figure, Sign, Topic }
 import ./orbits { Orbit, Period, Wheel }
+import ./prose { capitalized }
 import ./sky { Body, Constellation, Seed, Sky }
 
 const name_starts = """
@@ -49,7 +50,7 @@ fn draw_constellations(edit rng: Rng) -> List<Constellation> {
   var constellations = List<Constellation>()
   for index, sign in signs {
     start = if index == 0 { 0 } else { index * 360 / count + rng.below(17) - 8 }
-    noun = sign.name[..1].upper_ascii() + sign.name[1..]
+    noun = capitalized(sign.name)
     constellations.push(Constellation { sign, name: "{adjectives[index]} {noun}", start })
   }
 

@@ -14,6 +14,16 @@ pub fn paragraph(text: Str, indent: Size = 0) -> Text {
   lines.map(line => " ".repeat(indent) + line + "\n").join("")
 }
 
+// Something that she says, with what she sees in the sky on a line below it.
+pub fn cited(saying: Str, citation: Str) -> Text {
+  paragraph(saying, indent: 2) + "    ({citation})\n"
+}
+
+pub fn capitalized(text: Str) -> Text {
+  first = text.first_bytes(1)
+  first.upper_ascii() + text[first.size..]
+}
+
 pub fn columns(rows: [List<Text>], alignments: [unicode.Align] = []) -> Text {
   unicode.format_table(rows, alignments).lines().map(line => "  {line}\n").join("")
 }

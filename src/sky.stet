@@ -29,7 +29,18 @@ fn is_zodiac(constellations: [Constellation]) -> Bool {
     and every i in 1..constellations.size { constellations[i - 1].start < constellations[i].start }
 }
 
-pub data Position { body: Body, degree: Degree, constellation: Constellation, is_retrograde: Bool }
+// Only this module can make a Position, so no reading can put a body where it isn't.
+pub type Position {
+  pub readonly body: Body,
+  pub readonly day: Day,
+  pub readonly degree: Degree,
+  pub readonly constellation: Constellation,
+  pub readonly is_retrograde: Bool,
+}
+  claim @degree == @body.orbit.degree(@day)
+  claim @is_retrograde == @body.orbit.is_retrograde(@day)
+
+pub fn Position.is_at_home(self) -> Bool { @constellation.sign == @body.home }
 
 // The degree after the last one of the constellation at this index.
 pub fn Sky.end_of(self, index: Size) -> Int { @constellations.get(index + 1)?.start else 360 }
@@ -44,6 +55,7 @@ pub fn Sky.position(self, body: Body, day: Day) -> Position uses nothing {
   degree = body.orbit.degree(day)
   Position {
     body,
+    day,
     degree,
     constellation: @constellation_at(degree),
     is_retrograde: body.orbit.is_retrograde(day),

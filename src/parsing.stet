@@ -1,0 +1,63 @@
+// Reads the parts of a line: its words, and the dates and names among them.
+import unicode
+import ./book { Book, Character }
+import ./calendar { Day }
+import ./prose { Refusal }
+
+pub fn words_of(line: [u8]) -> List<Str> {
+  text = line.utf8() else fail Refusal { message: "I can only read UTF-8." }
+  words = unicode.words(text)
+  if words.any(word => word.chars.any(char => char.is_unsafe_to_print())) {
+    fail Refusal { message: "I can't read a line with control characters in it." }
+  }
+
+  words
+}
+
+pub fn date_or_today(book: Book, words: [Str]) -> Day {
+  if words.is_empty() { return book.today }
+  book.sky.calendar.parse(words, book.today) else fail Refusal {
+    message: "\"{words.join(" ")}\" is no date of mine. Write year-month-day, as in 974-3-17. There "
+      + "are 12 months of 30 days.",
+  }
+}
+
+// Splits off the date at the end of the words, if there is one.
+pub fn split_date(book: Book, words: [Str]) -> ([Str], Day?) {
+  for length in [3, 1] {
+    at = words.size - length
+    if at >= 0 and book.sky.calendar.parse(words[at..], book.today) is some(day) {
+      return (words[..at], day)
+    }
+  }
+
+  (words, none)
+}
+
+// Refuses a name that a later line couldn't tell from the words around it.
+pub fn new_name(book: Book, words: [Str]) -> Text {
+  if words.is_empty() {
+    fail Refusal { message: "Who was born then? I need a name." }
+  }
+
+  name = words.join(" ")
+  has_separator =
+    name.has(',') or name.has(':') or words.any(word => word.lower_ascii() is "and" | "when")
+  if has_separator or split_date(book, words).1 is not none {
+    fail Refusal {
+      message: "A name can't end in a date, or hold a comma, a colon, \"and\" or \"when\".",
+    }
+  }
+
+  name
+}
+
+pub fn character(book: Book, words: [Str]) -> Character {
+  if words.is_empty() { fail Refusal { message: "For whom? I need a name." } }
+  name = words.join(" ")
+  book.character(name) else {
+    // A mistyped date ends up here too, since it's taken for part of the name.
+    hint = if name.bytes.any(byte => byte.is_digit()) { "Is that date right? " } else { "" }
+    fail Refusal { message: "I know nobody called \"{name}\". {hint}Say people for those I know." }
+  }
+}
