@@ -81,3 +81,10 @@ test "a birth chart cites only what was there" (seed: Int, birthday: Day) {
   expect check_citations(book, chart, birthday) >= 3
   expect chart.contains(tell(edit book, "sky {typed(birthday)}").cut('\n').1 else "no table")
 }
+
+test "a match cites only what was in each chart" (seed: Int, mira: Day, tobin: Day) {
+  var book = new_book(seed)
+  reading =
+    tell(edit book, "born Mira {typed(mira)}\nborn Tobin {typed(tobin)}\nmatch Mira and Tobin")
+  expect check_citations(book, reading, 0, [("Mira's ", mira), ("Tobin's ", tobin)]) >= 2
+}

@@ -2,7 +2,8 @@
 import ./almanac
 import ./book { Book, Character }
 import ./calendar { Day }
-import ./parsing { character, date_or_today, new_name, split_date, words_of }
+import ./compatibility
+import ./parsing { character, couple, date_or_today, new_name, split_date, words_of }
 import ./prose { Refusal, columns, paragraph }
 import ./temperament
 
@@ -17,6 +18,7 @@ const help = """
     people                    list them
     forget NAME               strike one out
     chart NAME                a birth chart and temperament
+    match NAME and NAME       how two of them suit each other
   A DATE is year-month-day, as in 974-3-17, or as she writes it, or yesterday,
   today or tomorrow. Say quit to leave. Everything is saved as you go.
 
@@ -50,6 +52,10 @@ fn obey(edit book: Book, words: [Str]) -> Text {
     "people" => list_people(book)
     "forget" => forget(edit book, character(book, rest))
     "chart" => temperament.read_chart(book.sky, character(book, rest))
+    "match" => {
+      (one, other) = couple(book, rest)
+      compatibility.read_match(book.sky, one, other)
+    }
     else => fail Refusal { message: "I don't know the word \"{verb}\". Say help for those I do." }
   }
 }

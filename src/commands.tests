@@ -41,3 +41,11 @@ test "a character can be entered, corrected and forgotten, in any letter case" {
   _ = tell(edit book, "forget ÉLIN OF THE FENS")
   expect tell(edit book, "people") == "  Tobin  born 2 Frostwane -40\n"
 }
+
+test "a match takes two different people" {
+  var book = new_book()
+  _ = tell(edit book, "born Mira 974-3-17")
+  expect tell(edit book, "match Mira").contains("That takes two")
+  expect tell(edit book, "match Mira and mira").contains("the same person twice")
+  expect tell(edit book, each("match", "match Mira and")).contains("I need a name")
+}

@@ -61,3 +61,21 @@ pub fn character(book: Book, words: [Str]) -> Character {
     fail Refusal { message: "I know nobody called \"{name}\". {hint}Say people for those I know." }
   }
 }
+
+// Reads names joined by "and".
+pub fn characters(book: Book, words: [Str]) -> List<Character> {
+  people =
+    words.split_where(word => word.equals_no_case_ascii("and")).map(name => character(book, name))
+  if Set.of(people.map(person => person.name)).size < people.size {
+    fail Refusal { message: "You have named the same person twice." }
+  }
+
+  people
+}
+
+pub fn couple(book: Book, words: [Str]) -> (Character, Character) {
+  [one, other] = characters(book, words)
+    else fail Refusal { message: "That takes two, as in: Mira and Tobin." }
+
+  (one, other)
+}
