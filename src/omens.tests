@@ -1,0 +1,30 @@
+import ./creation { create_sky }
+
+fn year_of_outlooks(seed: Int) -> List<Outlook> {
+  sky = create_sky(seed)
+  birth_chart = sky.chart(350_000)
+  List.filled_by(360, day => outlook(omens(sky.chart(360_000 + day), birth_chart), Weights {}))
+}
+
+test "a year has at least a month of each kind of luck" {
+  outlooks = year_of_outlooks(each(1..=8))
+  for luck in Luck.all {
+    expect outlooks.count(outlook => outlook.luck() == luck) >= 30
+  }
+}
+
+test "she seldom heeds the same influences two days running" {
+  days = year_of_outlooks(each(1..=8)).map(day => day.heeded.map(omen => omen.influence()))
+  expect List.filled_by(359, day => days[day] == days[day + 1]).count(same => same) < 60
+}
+
+test "with enough weight, any omen is the first that she heeds" (seed: Int, day: i32) {
+  sky = create_sky(seed)
+  all_omens = omens(sky.chart(day), sky.chart(0))
+  for omen in all_omens {
+    weights = Weights { misses: Map.of_pairs([(omen.influence(), u32(9))]) }
+    expect outlook(all_omens, weights).heeded[0].influence() == omen.influence()
+  }
+}
+
+expect outlook([], Weights {}).luck() == :mixed
