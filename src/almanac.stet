@@ -1,6 +1,7 @@
 // Plain descriptions of the sky. Every reading cites the sky through the functions here.
 import ./angles { Contact }
 import ./calendar { Day, days_in_year }
+import ./omens { Omen }
 import ./prose { columns, paragraph }
 import ./sky { Body, Position, Sky }
 
@@ -72,6 +73,13 @@ pub fn cite_place(position: Position) -> Text {
 // The two labels say whose bodies these are, as in "Mira's ".
 pub fn cite_contact(contact: Contact, from_label: Str = "", to_label: Str = "") -> Text {
   "{from_label}{body_at(contact.from)} is {contact.angle.aspect} {to_label}{body_at(contact.to)}"
+}
+
+pub fn cite_omen(omen: Omen, birth_label: Str = "birth ") -> Text {
+  match omen {
+    :transit(contact) => cite_contact(contact, to_label: birth_label)
+    :retrograde(position) | :at_home(position) => cite_place(position)
+  }
 }
 
 fn body_at(position: Position) -> Text { "{position.body.name} at {position.degree}°" }

@@ -2,9 +2,14 @@
 import json { Json }
 import unicode
 import ./calendar { Day, days_in_year }
+import ./omens { Influence, Luck, Omen, Outlook, Weights }
+import ./prose { Refusal }
 import ./sky { Sky }
 
 pub data Character { name: Text, birthday: Day }
+
+// `text` is exactly what she said.
+pub data Forecast { name: Text, day: Day, luck: Luck, heeded: List<Influence>, text: Text }
 
 // The whole sky is saved, and not just its seed, so that a change to how skies are made can't move
 // the planets of a story that has begun.
@@ -12,6 +17,8 @@ pub type Book {
   pub readonly sky: Sky,
   pub today: Day,
   pub readonly characters: List<Character> = [],
+  pub readonly forecasts: List<Forecast> = [],
+  pub readonly weights: Weights = Weights {},
 }
 
 pub Book is Json { is_saved = true }
@@ -31,7 +38,33 @@ pub fn Book.enter(edit self, take character: Character) {
   @characters.push(character)
 }
 
+// Her forecasts cite a birth chart, so once there is one, that birthday has to stay.
 pub fn Book.forget(edit self, name: Str) {
+  if @character(name) is some(person) and @forecasts.any(forecast => forecast.name == person.name) {
+    fail Refusal {
+      message: "I have made forecasts for {person.name}, so that name and birthday are in ink.",
+    }
+  }
+
   key = unicode.name_key(name)
   @characters.retain(character => unicode.name_key(character.name) != key)
+}
+
+pub fn Book.omens(self, person: Character, day: Day) -> List<Omen> {
+  omens.omens(@sky.chart(day), @sky.chart(person.birthday))
+}
+
+// How she sees this day, by her present weights.
+pub fn Book.outlook(self, person: Character, day: Day) -> Outlook {
+  omens.outlook(@omens(person, day), @weights)
+}
+
+pub fn Book.forecast_for(self, name: Str, day: Day) -> read Forecast? {
+  @forecasts.first_where(forecast => forecast.day == day and forecast.name == name)
+}
+
+pub fn Book.keep_forecast(edit self, take forecast: Forecast) {
+  proved require @forecast_for(forecast.name, forecast.day) is none
+
+  @forecasts.push(forecast)
 }

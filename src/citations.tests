@@ -88,3 +88,11 @@ test "a match cites only what was in each chart" (seed: Int, mira: Day, tobin: D
     tell(edit book, "born Mira {typed(mira)}\nborn Tobin {typed(tobin)}\nmatch Mira and Tobin")
   expect check_citations(book, reading, 0, [("Mira's ", mira), ("Tobin's ", tobin)]) >= 2
 }
+
+test "a forecast cites only what is there" (seed: Int, one: Day, other: Day) {
+  (birthday, day) = (min(one, other), max(one, other))
+  var book = new_book(seed)
+  forecast = tell(edit book, "born Mira {typed(birthday)}\nforecast Mira {typed(day)}")
+  expect check_citations(book, forecast, day, [("birth ", birthday)])
+    == book.forecasts[0].heeded.size
+}

@@ -3,6 +3,7 @@ import ./almanac
 import ./book { Book, Character }
 import ./calendar { Day }
 import ./compatibility
+import ./forecasts
 import ./parsing { character, couple, date_or_today, new_name, split_date, words_of }
 import ./prose { Refusal, columns, paragraph }
 import ./temperament
@@ -19,6 +20,8 @@ const help = """
     forget NAME               strike one out
     chart NAME                a birth chart and temperament
     match NAME and NAME       how two of them suit each other
+  The future
+    forecast [NAME] [DATE]    a day's forecast, for one of them or for all
   A DATE is year-month-day, as in 974-3-17, or as she writes it, or yesterday,
   today or tomorrow. Say quit to leave. Everything is saved as you go.
 
@@ -56,6 +59,7 @@ fn obey(edit book: Book, words: [Str]) -> Text {
       (one, other) = couple(book, rest)
       compatibility.read_match(book.sky, one, other)
     }
+    "forecast" => forecast(edit book, rest)
     else => fail Refusal { message: "I don't know the word \"{verb}\". Say help for those I do." }
   }
 }
@@ -98,4 +102,21 @@ fn list_people(book: Book) -> Text {
 fn forget(edit book: Book, person: Character) -> Text {
   book.forget(person.name)
   paragraph("I have struck out {person.name}.")
+}
+
+fn forecast(edit book: Book, words: [Str]) -> Text {
+  (name, date) = split_date(book, words)
+  day = date else book.today
+  if not name.is_empty() {
+    return forecasts.forecast(edit book, character(book, name), day)
+  }
+
+  people = book.characters.filter(person => person.birthday <= day)
+  if people.is_empty() {
+    fail Refusal { message: "I know nobody who is born by {book.show(day)}." }
+  }
+
+  var texts = List<Text>()
+  for person in people { texts.push(forecasts.forecast(edit book, person, day)) }
+  texts.join("\n")
 }

@@ -49,3 +49,26 @@ test "a match takes two different people" {
   expect tell(edit book, "match Mira and mira").contains("the same person twice")
   expect tell(edit book, each("match", "match Mira and")).contains("I need a name")
 }
+
+test "a forecast is made once, and read out after that" {
+  var book = new_book()
+  first = tell(edit book, "born Mira 974-3-17\nforecast Mira tomorrow")
+  expect tell(edit book, "next\nforecast mira") == first
+  expect book.forecasts.map(forecast => forecast.text) == [first]
+}
+
+test "a forecast for everyone leaves out the unborn" {
+  var book = new_book()
+  all = tell(edit book, "born Mira 974-3-17\nborn Pip tomorrow\nborn Tobin today\nforecast")
+  expect all == tell(edit book, "forecast Mira") + "\n" + tell(edit book, "forecast Tobin")
+  expect tell(edit book, "forecast Pip").contains("isn't born until")
+  expect tell(edit book, "forecast 1-1-1").contains("nobody who is born")
+}
+
+test "a birthday stays once she has made a forecast from it" {
+  var book = new_book()
+  _ = tell(edit book, "born Mira 974-3-17\nforecast")
+  before = copy book
+  expect tell(edit book, each("forget mira", "born MIRA 975-1-1")).contains("in ink")
+  expect book == before
+}

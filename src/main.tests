@@ -1,5 +1,7 @@
 // These tests run the real main on a simulated machine.
-import server/scenarios { read_file, run_command, write_file }
+import server/scenarios {
+  check_all_or_nothing, check_concurrent, read_file, run_command, write_file,
+}
 
 fn with_tool(scene: fn()) { scenarios.run(main, autostart: false, scene) }
 
@@ -28,5 +30,19 @@ test "a file that isn't a book is left alone" with scenarios {
     refused = run_command("letter", input: "next\n")
     expect refused.exit_code == 1 and refused.stderr.contains("the book can't be read")
     expect read_file("letter") == "Dear Mira"
+  })
+}
+
+test "whatever fails, a forecast is saved whole or not at all" with scenarios {
+  with_tool(() => {
+    _ = run_command("--seed 7", input: "born Mira 974-3-17\nforecast\n")
+    check_all_or_nothing("", input: "forecast Mira tomorrow\n")
+  })
+}
+
+test "two people who consult her at once lose nothing" with scenarios {
+  with_tool(() => {
+    _ = run_command("--seed 7", input: "born Mira 974-3-17\n")
+    check_concurrent("", "", first_input: "forecast Mira\n", second_input: "born Mira 975-1-1\n")
   })
 }
