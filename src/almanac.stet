@@ -1,7 +1,7 @@
 // Plain descriptions of the sky. Every reading cites the sky through the functions here.
 import ./angles { Contact }
 import ./calendar { Day, days_in_year }
-import ./omens { Omen }
+import ./omens { Influence, Omen }
 import ./prose { columns, paragraph }
 import ./sky { Body, Position, Sky }
 
@@ -79,6 +79,14 @@ pub fn cite_omen(omen: Omen, birth_label: Str = "birth ") -> Text {
   match omen {
     :transit(contact) => cite_contact(contact, to_label: birth_label)
     :retrograde(position) | :at_home(position) => cite_place(position)
+  }
+}
+
+pub fn name_influence(influence: Influence) -> Text {
+  match influence.manner {
+    :angle(aspect) => "{influence.body}'s {aspect.noun}s"
+    :retrograde => "{influence.body} in retrograde"
+    :at_home => "{influence.body} at home"
   }
 }
 

@@ -11,6 +11,9 @@ pub data Character { name: Text, birthday: Day }
 // `text` is exactly what she said.
 pub data Forecast { name: Text, day: Day, luck: Luck, heeded: List<Influence>, text: Text }
 
+// What she said on hearing how a day went. It's kept apart from the forecast, which it can't touch.
+pub data Account { name: Text, day: Day, blamed: Influence?, text: Text }
+
 // The whole sky is saved, and not just its seed, so that a change to how skies are made can't move
 // the planets of a story that has begun.
 pub type Book {
@@ -18,6 +21,7 @@ pub type Book {
   pub today: Day,
   pub readonly characters: List<Character> = [],
   pub readonly forecasts: List<Forecast> = [],
+  pub readonly accounts: List<Account> = [],
   pub readonly weights: Weights = Weights {},
 }
 
@@ -67,4 +71,13 @@ pub fn Book.keep_forecast(edit self, take forecast: Forecast) {
   proved require @forecast_for(forecast.name, forecast.day) is none
 
   @forecasts.push(forecast)
+}
+
+pub fn Book.account_of(self, forecast: Forecast) -> read Account? {
+  @accounts.first_where(account => account.day == forecast.day and account.name == forecast.name)
+}
+
+pub fn Book.keep_account(edit self, take account: Account) {
+  if account.blamed is some(influence) { @weights.raise(influence) }
+  @accounts.push(account)
 }

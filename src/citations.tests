@@ -96,3 +96,11 @@ test "a forecast cites only what is there" (seed: Int, one: Day, other: Day) {
   expect check_citations(book, forecast, day, [("birth ", birthday)])
     == book.forecasts[0].heeded.size
 }
+
+test "an excuse cites only what was there" (seed: Int, day: i32) {
+  var book = new_book(seed)
+  birthday = Int(day) - 9000
+  _ = tell(edit book, "born Mira {typed(birthday)}\ntoday {typed(day)}\nforecast\nnext 40")
+  excuse = tell(edit book, "happened Mira {typed(day)} {each("good", "mixed", "bad")}")
+  expect check_citations(book, excuse, day, [("birth ", birthday)]) == book.weights.misses.size
+}

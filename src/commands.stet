@@ -4,7 +4,10 @@ import ./book { Book, Character }
 import ./calendar { Day }
 import ./compatibility
 import ./forecasts
-import ./parsing { character, couple, date_or_today, new_name, split_date, words_of }
+import ./hindsight
+import ./parsing {
+  character, characters, couple, date_or_today, new_name, report, split_date, words_of,
+}
 import ./prose { Refusal, columns, paragraph }
 import ./temperament
 
@@ -22,6 +25,12 @@ const help = """
     match NAME and NAME       how two of them suit each other
   The future
     forecast [NAME] [DATE]    a day's forecast, for one of them or for all
+  The past
+    happened NAME [DATE] good|mixed|bad [TOPIC] [: STORY]
+                              tell her how a day that she forecast really went
+    history [NAME]            her forecasts, word for word, and her accounts
+    lessons                   the influences that she has learned to weigh more
+  A TOPIC is love, wealth, travel, battle, health or secrets.
   A DATE is year-month-day, as in 974-3-17, or as she writes it, or yesterday,
   today or tomorrow. Say quit to leave. Everything is saved as you go.
 
@@ -60,6 +69,10 @@ fn obey(edit book: Book, words: [Str]) -> Text {
       compatibility.read_match(book.sky, one, other)
     }
     "forecast" => forecast(edit book, rest)
+    "happened" => hindsight.account_for(edit book, report(book, rest))
+    "history" if rest.is_empty() => hindsight.history(book, book.characters)
+    "history" => hindsight.history(book, characters(book, rest))
+    "lessons" => hindsight.lessons(book.weights)
     else => fail Refusal { message: "I don't know the word \"{verb}\". Say help for those I do." }
   }
 }

@@ -4,7 +4,7 @@ import ./book { Book, Character, Forecast }
 import ./calendar { Day }
 import ./lore { Topic }
 import ./omens { Omen }
-import ./prose { Refusal, capitalized, cited, paragraph }
+import ./prose { Refusal, capitalized, cited, one_of, paragraph }
 
 // She forecasts each day once for each person. After that, she reads out what she wrote.
 pub fn forecast(edit book: Book, person: Character, day: Day) -> Text {
@@ -49,8 +49,7 @@ fn compose(book: Book, person: Character, day: Day) -> Forecast {
 
 // `turn` goes up by one each day, so a lasting omen is put in new words.
 fn saying(omen: Omen, turn: Int) -> Text {
-  sayings = (if omen.is_fair() { promises(omen.topic()) } else { warnings(omen.topic()) }).lines()
-  sayings[turn.floor_mod(sayings.size)]
+  one_of(if omen.is_fair() { promises(omen.topic()) } else { warnings(omen.topic()) }, turn)
 }
 
 fn promises(topic: Topic) -> Str {

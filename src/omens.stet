@@ -70,6 +70,8 @@ pub Weights is Json
 
 pub fn Weights.of(self, influence: Influence) -> Int { 1 + Int(@misses.get(influence) else 0) }
 
+pub fn Weights.raise(edit self, influence: Influence) { @misses.get_or_insert(influence, 0) += 1 }
+
 pub fn Weights.force(self, omen: Omen) -> Int { omen.strength() * @of(omen.influence()) }
 
 pub type Luck = bad | mixed | good

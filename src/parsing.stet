@@ -2,6 +2,9 @@
 import unicode
 import ./book { Book, Character }
 import ./calendar { Day }
+import ./hindsight { Report }
+import ./lore { Topic }
+import ./omens { Luck }
 import ./prose { Refusal }
 
 pub fn words_of(line: [u8]) -> List<Str> {
@@ -78,4 +81,27 @@ pub fn couple(book: Book, words: [Str]) -> (Character, Character) {
     else fail Refusal { message: "That takes two, as in: Mira and Tobin." }
 
   (one, other)
+}
+
+// Reads "NAME [DATE] OUTCOME [TOPIC] [: STORY]". It works from the right, since a name may be long.
+pub fn report(book: Book, words: [Str]) -> Report {
+  line = words.join(" ")
+  (head, story) = line.cut(':')
+  var rest = head.words().list()
+  topic = Topic.from_name((rest.last() else "").lower_ascii())
+  if topic is not none { _ = rest.pop() }
+
+  outcome = Luck.from_name((rest.pop() else "").lower_ascii()) else fail Refusal {
+    message: "Tell me whether the day was good, mixed or bad, as in: happened Mira yesterday bad "
+      + "travel: the ferry sank",
+  }
+
+  (name, date) = split_date(book, rest)
+  Report {
+    person: character(book, name),
+    day: date else book.today,
+    outcome,
+    topic,
+    story: (story else "").trim(),
+  }
 }

@@ -19,6 +19,12 @@ pub fn cited(saying: Str, citation: Str) -> Text {
   paragraph(saying, indent: 2) + "    ({citation})\n"
 }
 
+// Picks one of the lines, and the next one for the next `turn`.
+pub fn one_of(lines: Str, turn: Int) -> Text {
+  choices = lines.lines()
+  choices[turn.floor_mod(choices.size)]
+}
+
 pub fn capitalized(text: Str) -> Text {
   first = text.first_bytes(1)
   first.upper_ascii() + text[first.size..]

@@ -1,0 +1,122 @@
+// Accounts for a forecast once she's told how the day really went.
+import ./almanac { cite_omen, name_influence }
+import ./book { Account, Book, Character, Forecast }
+import ./calendar { Day }
+import ./lore { Topic }
+import ./omens { Luck, Omen, Weights }
+import ./prose { Refusal, cited, columns, one_of, paragraph }
+
+// What the user says happened. `story` may be empty.
+pub data Report { person: Character, day: Day, outcome: Luck, topic: Topic?, story: Text }
+
+pub fn account_for(edit book: Book, report: Report) -> Text {
+  forecast = open_forecast(book, report)
+  culprit = overlooked(book.omens(report.person, report.day), forecast, report, book.weights)
+  text = explain(forecast, report, culprit, book.weights)
+  book.keep_account(Account {
+    name: forecast.name,
+    day: forecast.day,
+    blamed: culprit.map(omen => omen.influence()),
+    text,
+  })
+
+  text
+}
+
+// The forecast that the report is about, if she has yet to account for it.
+fn open_forecast(book: Book, report: Report) -> Forecast {
+  whose_day = "{report.person.name} on {book.show(report.day)}"
+  forecast = book.forecast_for(report.person.name, report.day) else fail Refusal {
+    message: "I made no forecast for {whose_day}, so I can hardly have been wrong.",
+  }
+
+  if report.day > book.today {
+    fail Refusal { message: "That day hasn't come yet. Say next, or today and a date, to move on." }
+  }
+
+  if book.account_of(forecast) is not none {
+    fail Refusal { message: "I have already accounted for {whose_day}. Say history to read it." }
+  }
+
+  forecast
+}
+
+// Finds an omen that the forecast left out, and that points the way that the day turned out. She
+// prefers one on the report's topic, and then the most forceful.
+fn overlooked(omens: [Omen], forecast: Forecast, report: Report, weights: Weights) -> Omen? {
+  if report.outcome == forecast.luck { return none }
+
+  went_better = Int(report.outcome) > Int(forecast.luck)
+  omens
+    .filter(omen => omen.is_fair() == went_better and not forecast.heeded.has(omen.influence()))
+    .max_by(omen => (report.topic == omen.topic(), weights.force(omen)))
+}
+
+const boasts = """
+  Just as I said. I take no pleasure in it, beyond the usual.
+  Naturally. You might mention it to your friends.
+  You sound surprised. The planets are not.
+  I shall change nothing, since nothing needs changing.
+  """
+
+const excuses = """
+  Ah. There was a thumbprint on the lens.
+  The forecast was sound, as far as it went.
+  My old teacher would have missed it too.
+  The cat was lying on that part of the chart.
+  I was not wrong so much as incomplete.
+  In a sense, this confirms the method.
+  I did wonder at the time, and was too modest to say.
+  """
+
+fn explain(forecast: Forecast, report: Report, culprit: Omen?, weights: Weights) -> Text {
+  story = if report.story.is_empty() { "." } else { ": \"{report.story}\"" }
+  opening = paragraph(
+    "I foretold {forecast.name} a {forecast.luck} day, and it was " + "{report.outcome}{story}"
+  )
+
+  if report.outcome == forecast.luck {
+    return opening + paragraph(one_of(boasts, report.day), indent: 2)
+  }
+
+  omen = culprit else return opening + paragraph(
+    "I have been over the whole sky, and nothing that I left out accounts for it. I "
+      + "will not invent a planet. I was wrong.",
+    indent: 2,
+  )
+
+  influence = omen.influence()
+  weight = weights.of(influence)
+  lesson = if weight == 1 { "I had never thought much of" } else { "Once again I have underrated" }
+  opening
+    + cited(
+      "{one_of(excuses, report.day + report.person.birthday)} I overlooked this, which "
+        + "{if omen.is_fair() { "favored" } else { "threatened" }} matters of {omen.topic()}:",
+      cite_omen(omen),
+    )
+    + paragraph(
+      "{lesson} {name_influence(influence)}. I am raising the weight from {weight} to "
+        + "{weight + 1}. The forecast stays as I wrote it.",
+      indent: 2,
+    )
+}
+
+// Every forecast for these people in order of date, each with her account of it.
+pub fn history(book: Book, people: [Character]) -> Text {
+  forecasts = book.forecasts
+    .filter(forecast => people.any(person => person.name == forecast.name))
+    .sorted_by(forecast => forecast.day)
+  if forecasts.is_empty() { return "I have no such forecasts in my book yet.\n" }
+
+  accounts = Map.of(book.accounts, account => ((account.name, account.day), account.text))
+  forecasts
+    .map(forecast => forecast.text + (accounts.get((forecast.name, forecast.day)) else ""))
+    .join("\n")
+}
+
+pub fn lessons(weights: Weights) -> Text {
+  influences = weights.misses.keys().sorted_by(influence => -weights.of(influence))
+  if influences.is_empty() { return "Every influence still has a weight of 1.\n" }
+  "The weights that I have learned, where everything else has 1:\n"
+    + columns(influences.map(each => ["{weights.of(each)}", name_influence(each)]), [:right])
+}
