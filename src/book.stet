@@ -81,3 +81,10 @@ pub fn Book.keep_account(edit self, take account: Account) {
   if account.blamed is some(influence) { @weights.raise(influence) }
   @accounts.push(account)
 }
+
+// She stands by a forecast that she has given, whatever she has learned since. Nobody has any luck
+// before they're born.
+pub fn Book.luck(self, person: Character, day: Day) -> Luck? {
+  if @forecast_for(person.name, day) is some(kept) { return kept.luck }
+  if day < person.birthday { none } else { @outlook(person, day).luck() }
+}

@@ -1,0 +1,113 @@
+// What a user can ask of a day.
+import ./angles { Aspect, angle_between }
+import ./book { Book, Character }
+import ./calendar { Day, Month, date_of }
+import ./lore { Sign }
+import ./omens { Luck }
+import ./parsing { character, date_or_today }
+import ./prose { Refusal }
+import ./sky { Body, Phase, Sky }
+
+pub type Fact =
+  | in_month(Month)
+  | after(Day)
+  | before(Day)
+  | in_sign(Body, Sign)
+  | retrograde(Body)
+  | phase(Body, Phase)
+  | angle(Body, Aspect, Body)
+  | luck(Character, Luck)
+
+// The fact has to be true if it's wanted, and false if it isn't.
+pub data Condition { fact: Fact, is_wanted: Bool = true, wording: Text }
+
+pub fn Condition.is_met(self, book: Book, day: Day) -> Bool {
+  @fact.is_true(book, day) == @is_wanted
+}
+
+fn Fact.is_true(self, book: Book, day: Day) -> Bool {
+  match self {
+    :in_month(month) => date_of(day).month == month
+    :after(limit) => day > limit
+    :before(limit) => day < limit
+    :in_sign(body, sign) => book.sky.position(body, day).constellation.sign == sign
+    :retrograde(body) => body.orbit.is_retrograde(day)
+    :phase(moon, phase) => book.sky.phase(moon, day) == phase
+    :angle(one, aspect, other) =>
+      angle_between(one.orbit.degree(day), other.orbit.degree(day))?.aspect == aspect
+    :luck(person, luck) => book.luck(person, day) == luck
+  }
+}
+
+pub fn Fact.bodies(self) -> List<Body> {
+  match self {
+    :in_sign(body, _) | :retrograde(body) | :phase(body, _) => [body]
+    :angle(one, _, other) => [one, other]
+    :in_month(_) | :after(_) | :before(_) | :luck(_, _) => []
+  }
+}
+
+// Reads conditions that are joined by commas or "and". One that she can't read refuses them all,
+// since skipping it could recommend a day that breaks it.
+pub fn parse_all(book: Book, words: [Str]) -> List<Condition> {
+  spaced = words.join(" ").replace(",", " , ")
+  spaced.words()
+    .list()
+    .split_where(word => word.lower_ascii() is "," | "and")
+    .filter(clause => not clause.is_empty())
+    .map(clause => parse(book, clause.join(" ")))
+}
+
+fn parse(book: Book, wording: Str) -> Condition {
+  lower = wording.lower_ascii()
+  words = lower.words().list()
+  is_negated = words[0] == "not"
+  (fact, is_wanted) = parse_fact(book, if is_negated { words[1..] } else { words })
+    else fail Refusal {
+      message: "I can't read the condition \"{wording}\". Say help for those I can.",
+    }
+
+  Condition { fact, is_wanted: is_wanted != is_negated, wording }
+}
+
+// Returns a fact, and whether it's wanted.
+fn parse_fact(book: Book, words: [Str]) -> (Fact, Bool)? {
+  match words {
+    ["in", month] => (:in_month(try book.sky.calendar.month(month)), true)
+    ["after", _, ..] => (:after(date_or_today(book, words[1..])), true)
+    ["before", _, ..] => (:before(date_or_today(book, words[1..])), true)
+    [luck, "for", ..] => (:luck(character(book, words[2..]), try Luck.from_name(luck)), true)
+    else => parse_sky_fact(book.sky, words.filter(word => word is not "the" | "is"))
+  }
+}
+
+fn parse_sky_fact(sky: Sky, words: [Str]) -> (Fact, Bool)? {
+  body = try find_body(sky, try words.first())
+  is_wanted = words.get(1) != "not"
+  rest = if is_wanted { words[1..] } else { words[2..] }
+  match rest {
+    ["direct"] => (:retrograde(body), not is_wanted)
+    ["retrograde"] => (:retrograde(body), is_wanted)
+    ["at", "home"] => (:in_sign(body, body.home), is_wanted)
+    ["in", ..] => (:in_sign(body, try find_sign(sky, rest[1..].join(" "))), is_wanted)
+    [phase] if body.is_moon() => (:phase(body, try Phase.from_name(phase)), is_wanted)
+    [aspect, other] =>
+      (:angle(body, try Aspect.from_name(aspect), try find_body(sky, other)), is_wanted)
+    else => none
+  }
+}
+
+// "sun" and "moon" work in any sky.
+fn find_body(sky: Sky, word: Str) -> Body? {
+  sky.bodies.first_where(
+    body => body.name.equals_no_case_ascii(word)
+      or (body.figure is :sun | :moon and body.figure.name == word)
+  )
+}
+
+// Either "amber heron" or "heron" will do.
+fn find_sign(sky: Sky, name: Str) -> Sign? {
+  sky.constellations.first_where(
+    each => each.name.equals_no_case_ascii(name) or each.sign.name == name
+  )?.sign
+}

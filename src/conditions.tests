@@ -1,0 +1,98 @@
+import ./citations { is_angle, row_for, typed }
+import ./helpers { new_book, tell }
+
+fn read(book: Book, text: Str) -> List<Condition> { parse_all(book, text.words().list()) }
+
+fn degree_in(row: Str) -> Int {
+  row.cut_text("°").0.cut_last(' ').1?.to_int() else panic("there's no degree in {row}")
+}
+
+// Conditions for the sky of seed 7, each with a way to check it against what she prints.
+pub table Example | wording: Str {
+  month           | "in seedwake"
+  not_month       | "not in 3"
+  after           | "after 1000-6-1"
+  before          | "before 1 Haymere 1000"
+  sign            | "Eskai is in the Iron Mask"
+  not_sign        | "the moon not in heron"
+  home            | "Haliel at home"
+  retrograde      | "Orrara retrograde"
+  direct          | "Druara direct"
+  not_direct      | "not Ulmoth direct"
+  phase           | "moon waxing"
+  angle           | "Haliel trine sun"
+  no_angle        | "moon is not square Eskai"
+  luck            | "good for Pip"
+  no_luck         | "not bad for pip"
+}
+
+pub fn example_book() -> Book {
+  var book = new_book(7)
+  _ = tell(edit book, "born Mira 974-3-17\nborn Tobin 971-11-2\nborn Pip 990-5-5")
+  book
+}
+
+pub fn Example.looks_met(self, book: Book, day: Day) -> Bool {
+  match self {
+    :month => typed(day).contains("-3-")
+    :not_month => not typed(day).contains("-3-")
+    :after => day > 360_150
+    :before => day < 360_180
+    :sign => row_for(book, "Eskai", day).contains("Iron Mask")
+    :not_sign => not row_for(book, "Haliel", day).contains("Heron")
+    :home => row_for(book, "Haliel", day).contains("at home")
+    :retrograde => row_for(book, "Orrara", day).contains("retrograde")
+    :direct => not row_for(book, "Druara", day).contains("retrograde")
+    :not_direct => row_for(book, "Ulmoth", day).contains("retrograde")
+    :phase => row_for(book, "Haliel", day).contains("waxing")
+    :angle => looks_at_angle(book, day, "Haliel", "trine", "Ishara")
+    :no_angle => not looks_at_angle(book, day, "Haliel", "square", "Eskai")
+    :luck => looks_like(book, day, "Pip", "good")
+    :no_luck => not looks_like(book, day, "Pip", "bad")
+  }
+}
+
+fn looks_at_angle(book: Book, day: Day, one: Str, aspect: Str, other: Str) -> Bool {
+  is_angle(degree_in(row_for(book, one, day)), aspect, degree_in(row_for(book, other, day)))
+}
+
+pub fn looks_like(book: Book, day: Day, name: Str, luck: Str) -> Bool {
+  var scratch = copy book
+  tell(edit scratch, "forecast {name} {typed(day)}").contains(": a {luck} day.")
+}
+
+test "each condition is met on just the days when her printed sky and forecasts say so" {
+  book = example_book()
+  example = each(Example.all)
+  [condition] = read(book, example.wording) else panic("it should be one condition")
+  days = List.filled_by(360, day => 360_000 + day)
+  for day in days {
+    expect condition.is_met(book, day) == example.looks_met(book, day)
+  }
+
+  expect 0 < days.count(day => condition.is_met(book, day)) < 360
+}
+
+test "conditions are joined by commas or and" {
+  conditions = read(example_book(), "moon full,in 3, and sun direct AND not in 4")
+  expect conditions.map(each => each.wording) == ["moon full", "in 3", "sun direct", "not in 4"]
+}
+
+test "a condition that she can't read is never skipped" {
+  bad = each(
+    "not",
+    "in 13",
+    "after",
+    "after 1-1",
+    "sun full",
+    "moon",
+    "moon in the Ox",
+    "Mars direct",
+    "moon full tonight",
+    "good for Nobody",
+    "fine for Pip",
+    "good for Pip and Mira",
+    "moon near sun",
+  )
+  expect read(example_book(), "in 3, {bad}") fails Refusal { .. }
+}
