@@ -14,6 +14,9 @@ pub data Forecast { name: Text, day: Day, luck: Luck, heeded: List<Influence>, t
 // What she said on hearing how a day went. It's kept apart from the forecast, which it can't touch.
 pub data Account { name: Text, day: Day, blamed: Influence?, text: Text }
 
+// A day that she recommended, or the start of a week that she warned of.
+pub data Advice { names: List<Text>, day: Day, text: Text }
+
 // The whole sky is saved, and not just its seed, so that a change to how skies are made can't move
 // the planets of a story that has begun.
 pub type Book {
@@ -22,6 +25,7 @@ pub type Book {
   pub readonly characters: List<Character> = [],
   pub readonly forecasts: List<Forecast> = [],
   pub readonly accounts: List<Account> = [],
+  pub readonly advice: List<Advice> = [],
   pub readonly weights: Weights = Weights {},
 }
 
@@ -87,4 +91,8 @@ pub fn Book.keep_account(edit self, take account: Account) {
 pub fn Book.luck(self, person: Character, day: Day) -> Luck? {
   if @forecast_for(person.name, day) is some(kept) { return kept.luck }
   if day < person.birthday { none } else { @outlook(person, day).luck() }
+}
+
+pub fn Book.keep_advice(edit self, take advice: Advice) {
+  if not @advice.has(advice) { @advice.push(advice) }
 }

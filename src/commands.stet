@@ -1,8 +1,10 @@
 // Turns a line that the user typed into her reply.
+import ./advice
 import ./almanac
 import ./book { Book, Character }
 import ./calendar { Day }
 import ./compatibility
+import ./conditions { split_conditions }
 import ./forecasts
 import ./hindsight
 import ./parsing {
@@ -25,11 +27,22 @@ const help = """
     match NAME and NAME       how two of them suit each other
   The future
     forecast [NAME] [DATE]    a day's forecast, for one of them or for all
+    wedding NAME and NAME [when CONDITIONS]
+                              the best wedding day in the coming year
+    lucky NAME [and NAME]... [when CONDITIONS]
+                              the best day that's good for them all
+    danger NAME [when CONDITIONS]
+                              the most dangerous week
   The past
     happened NAME [DATE] good|mixed|bad [TOPIC] [: STORY]
                               tell her how a day that she forecast really went
     history [NAME]            her forecasts, word for word, and her accounts
     lessons                   the influences that she has learned to weigh more
+  CONDITIONS are any of these, joined by commas. Put not before one to avoid it.
+    in MONTH, after DATE, before DATE, good|mixed|bad for NAME,
+    BODY in CONSTELLATION, BODY direct|retrograde|at home,
+    MOON new|waxing|full|waning,
+    BODY conjunct|sextile|square|trine|opposite BODY
   A TOPIC is love, wealth, travel, battle, health or secrets.
   A DATE is year-month-day, as in 974-3-17, or as she writes it, or yesterday,
   today or tomorrow. Say quit to leave. Everything is saved as you go.
@@ -69,6 +82,19 @@ fn obey(edit book: Book, words: [Str]) -> Text {
       compatibility.read_match(book.sky, one, other)
     }
     "forecast" => forecast(edit book, rest)
+    "wedding" => {
+      (names, asked) = split_conditions(book, rest)
+      (one, other) = couple(book, names)
+      advice.wedding(edit book, one, other, asked)
+    }
+    "lucky" => {
+      (names, asked) = split_conditions(book, rest)
+      advice.lucky_day(edit book, characters(book, names), asked)
+    }
+    "danger" => {
+      (name, asked) = split_conditions(book, rest)
+      advice.dangerous_week(edit book, character(book, name), asked)
+    }
     "happened" => hindsight.account_for(edit book, report(book, rest))
     "history" if rest.is_empty() => hindsight.history(book, book.characters)
     "history" => hindsight.history(book, characters(book, rest))

@@ -47,9 +47,15 @@ pub fn Fact.bodies(self) -> List<Body> {
   }
 }
 
+// Splits "NAMES [when CONDITIONS]".
+pub fn split_conditions(book: Book, words: [Str]) -> ([Str], List<Condition>) {
+  at = words.find_where(word => word.equals_no_case_ascii("when")) else return (words, [])
+  (words[..at], parse_all(book, words[at + 1..]))
+}
+
 // Reads conditions that are joined by commas or "and". One that she can't read refuses them all,
 // since skipping it could recommend a day that breaks it.
-pub fn parse_all(book: Book, words: [Str]) -> List<Condition> {
+fn parse_all(book: Book, words: [Str]) -> List<Condition> {
   spaced = words.join(" ").replace(",", " , ")
   spaced.words()
     .list()

@@ -9,16 +9,19 @@ import ./prose { Refusal, capitalized, cited, one_of, paragraph }
 // She forecasts each day once for each person. After that, she reads out what she wrote.
 pub fn forecast(edit book: Book, person: Character, day: Day) -> Text {
   if book.forecast_for(person.name, day) is some(kept) { return kept.text }
+  check_born(book, person, day)
+  written = compose(book, person, day)
+  book.keep_forecast(written)
+  written.text
+}
+
+pub fn check_born(book: Book, person: Character, day: Day) {
   if day < person.birthday {
     fail Refusal {
       message: "{person.name} isn't born until {book.show(person.birthday)}. To set the date in your "
         + "story, say today and a date.",
     }
   }
-
-  written = compose(book, person, day)
-  book.keep_forecast(written)
-  written.text
 }
 
 fn compose(book: Book, person: Character, day: Day) -> Forecast {

@@ -101,17 +101,22 @@ fn explain(forecast: Forecast, report: Report, culprit: Omen?, weights: Weights)
     )
 }
 
-// Every forecast for these people in order of date, each with her account of it.
+// All that she has foretold for these people, in order of date. Her account follows each forecast.
 pub fn history(book: Book, people: [Character]) -> Text {
-  forecasts = book.forecasts
-    .filter(forecast => people.any(person => person.name == forecast.name))
-    .sorted_by(forecast => forecast.day)
-  if forecasts.is_empty() { return "I have no such forecasts in my book yet.\n" }
-
+  names = Set.of(people.map(person => person.name))
   accounts = Map.of(book.accounts, account => ((account.name, account.day), account.text))
-  forecasts
-    .map(forecast => forecast.text + (accounts.get((forecast.name, forecast.day)) else ""))
-    .join("\n")
+  var entries = book.advice
+    .filter(advice => advice.names.any(name => names.has(name)))
+    .map(advice => (advice.day, advice.text))
+  for forecast in book.forecasts {
+    if not names.has(forecast.name) { continue }
+    account = accounts.get((forecast.name, forecast.day)) else ""
+    entries.push((forecast.day, forecast.text + account))
+  }
+
+  if entries.is_empty() { return "I have no such forecasts in my book yet.\n" }
+  entries.sort_by_int(((day, _)) => day)
+  entries.map(((_, text)) => text).join("\n")
 }
 
 pub fn lessons(weights: Weights) -> Text {

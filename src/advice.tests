@@ -1,0 +1,89 @@
+import ./citations { check_citations, row_for }
+import ./conditions { Example, example_book, looks_like }
+import ./helpers { tell }
+
+fn when(examples: [Example]) -> Text { "when " + examples.map(each => each.wording).join(", ") }
+
+fn suits_wedding(book: Book, examples: [Example], day: Day) -> Bool {
+  examples.all(example => example.looks_met(book, day))
+    and looks_like(book, day, "Mira", "good")
+    and looks_like(book, day, "Tobin", "good")
+    and not row_for(book, "Quileth", day).contains("retrograde")
+}
+
+test "a wedding day meets all that was asked, and is refused only if there's none" (
+  first: Example,
+  second: Example,
+) {
+  var book = example_book()
+  reply = tell(edit book, "wedding Mira and Tobin {when([first, second])}")
+  if book.advice.first() is some(advice) {
+    expect reply.starts_with("The best wedding day for Mira and Tobin is {book.show(advice.day)}.")
+    expect 1 <= advice.day - book.today <= 360
+    expect suits_wedding(book, [first, second], advice.day)
+    expect check_citations(book, advice.text, advice.day) >= 1
+  } else {
+    expect reply.starts_with("No day")
+    for day in 360_001..=360_360 { expect not suits_wedding(book, [first, second], day) }
+  }
+}
+
+test "a dangerous week has four bad days, and meets the conditions throughout" {
+  var book = example_book()
+  example = each(Example.not_month, :after, :before, :direct, :retrograde, :phase)
+  reply = tell(edit book, "danger Mira {when([example])}")
+  week = List.filled_by(7, index => book.advice[0].day + index)
+  expect reply.contains("begins on {book.show(week[0])}")
+  expect week.all(day => example.looks_met(book, day))
+  expect week.count(day => looks_like(book, day, "Mira", "bad")) >= 4
+  expect tell(edit book, "history") == reply
+}
+
+test "she says which conditions are hard when no day will do" {
+  var book = example_book()
+  reply = tell(edit book, "{each("lucky", "danger")} Mira when in 3, in 4, sun retrograde")
+  expect reply.starts_with("No ")
+    and reply.contains(" 30  in 4\n")
+    and reply.contains(" 0  sun retrograde\n")
+  expect book == example_book()
+}
+
+test "the coming year runs from tomorrow to this date next year" {
+  book = example_book()
+  expect best_day(book, [], []) == book.today + 1
+  last = Condition { fact: :after(book.today + 359), wording: "" }
+  expect best_day(book, [], [last]) == book.today + 360
+  expect best_day(book, [], [Condition { ..last, fact: :after(book.today + 360) }]) is none
+}
+
+test "a day that she has called bad is never recommended, whatever she has learned since" {
+  var book = example_book()
+  for _ in 0..30 { _ = tell(edit book, "next\nforecast Mira") }
+  for _ in 0..60 {
+    _ = tell(edit book, "next\nforecast Mira\nhappened Mira good")
+  }
+
+  _ = tell(edit book, "today 1000-1-1")
+  changed = book.forecasts.first_where(
+    kept => kept.luck == :bad and book.outlook(book.characters[0], kept.day).luck() == :good
+  ) else panic("she should have changed her mind about some day")
+  only_then = "when after {book.show(changed.day - 1)}, before {book.show(changed.day + 1)}"
+  expect tell(edit book, "lucky Mira {only_then}").starts_with("No day")
+}
+
+test "she doesn't search for the unborn, or past the end of the calendar" {
+  var book = example_book()
+  command = each("lucky Pip", "danger Pip", "wedding Mira and Pip")
+  expect tell(edit book, "today 980-1-1\n{command}").contains("isn't born")
+  expect tell(edit book, "today 999999999-1-1\n{command}").contains("The calendar ends")
+  expect tell(edit book, "today 999999998-12-30\n{command}").starts_with("The ")
+}
+
+test "no week has more bad days than the one that she warns of" {
+  book = example_book()
+  person = book.characters[each(0, 1, 2)]
+  worst = worst_week(book, person, []) else panic("there should be a dangerous week")
+  for start in 360_001..=360_354 {
+    expect bad_days(book, person, start) <= bad_days(book, person, worst)
+  }
+}
