@@ -31,6 +31,18 @@ pub type Book {
 
 pub Book is Json { is_saved = true }
 
+// The sky is the same, and all that she had said is still there, word for word and in its place.
+pub spec fn Book.follows(self, earlier: Book) -> Bool {
+  @sky == earlier.sky
+    and begins_with(@forecasts, earlier.forecasts)
+    and begins_with(@accounts, earlier.accounts)
+    and begins_with(@advice, earlier.advice)
+}
+
+spec fn begins_with<T: Exact + Equal>(items: [T], start: [T]) -> Bool {
+  start.size <= items.size and every i in 0..start.size { items[i] == start[i] }
+}
+
 pub fn Book.new(take sky: Sky) -> Book { Book { sky, today: 1000 * days_in_year } }
 
 pub fn Book.show(self, day: Day) -> Text { @sky.calendar.show(day) }

@@ -61,6 +61,8 @@ pub fn is_farewell(line: [u8]) -> Bool {
 }
 
 pub fn respond(edit book: Book, line: [u8]) -> Text {
+  claim book.follows(old book)
+
   obey(edit book, words_of(line)) catch refusal { paragraph(refusal.message) }
 }
 

@@ -8,6 +8,15 @@ import ./prose { Refusal, capitalized, cited, one_of, paragraph }
 
 // She forecasts each day once for each person. After that, she reads out what she wrote.
 pub fn forecast(edit book: Book, person: Character, day: Day) -> Text {
+  claim book.follows(old book)
+  claim if (old book).forecast_for(person.name, day) is some(kept) {
+    succeeds and result == kept.text
+  }
+
+  claim if succeeds {
+    book.forecast_for(person.name, day) is some(kept) and kept.text == result
+  }
+
   if book.forecast_for(person.name, day) is some(kept) { return kept.text }
   check_born(book, person, day)
   written = compose(book, person, day)

@@ -43,12 +43,21 @@ fn open_book(path: Path, seed: Seed?) -> Book {
 fn answer(path: Path, line: [u8]) -> Text {
   var reply = ""
   io.update(path, saved => {
-    var book = read_book(saved else fail io.error(path, :missing))
-    reply = commands.respond(edit book, line)
-    json.encode(book).into_bytes()
+    take_turn(saved else fail io.error(path, :missing), line, edit reply)
   })
 
   reply
+}
+
+// Returns the bytes to save in place of these.
+fn take_turn(saved: [u8], line: [u8], edit reply: Text) -> List<u8> {
+  claim if succeeds {
+    json.decode_saved<Book>(result).follows(json.decode_saved<Book>(saved))
+  }
+
+  var book = read_book(saved)
+  reply = commands.respond(edit book, line)
+  json.encode(book).into_bytes()
 }
 
 // A book may have come from someone else, so what's in it mustn't be able to drive the terminal.
