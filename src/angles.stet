@@ -58,6 +58,8 @@ pub type Contact {
 
 // Every angle from a body of one chart to a body of the other.
 pub fn contacts(chart: [Position], other: [Position]) -> List<Contact> {
+  claim every contact in result { chart.has(contact.from) and other.has(contact.to) }
+
   var found = List<Contact>()
   for from in chart {
     for to in other {

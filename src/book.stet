@@ -71,11 +71,15 @@ pub fn Book.forget(edit self, name: Str) {
 }
 
 pub fn Book.omens(self, person: Character, day: Day) -> List<Omen> {
+  claim every omen in result { omen.is_in(@sky.chart(day), @sky.chart(person.birthday)) }
+
   omens.omens(@sky.chart(day), @sky.chart(person.birthday))
 }
 
 // How she sees this day, by her present weights.
 pub fn Book.outlook(self, person: Character, day: Day) -> Outlook {
+  claim every omen in result.heeded { omen.is_in(@sky.chart(day), @sky.chart(person.birthday)) }
+
   omens.outlook(@omens(person, day), @weights)
 }
 

@@ -13,7 +13,19 @@ pub data Influence { body: Text, manner: Manner }
 pub type Manner = angle(Aspect) | retrograde | at_home
 pub Influence is Json
 
+// A Contact's angle and a Position's degree are true by their types. This says the rest.
+pub spec fn Omen.is_in(self, day_chart: [Position], birth_chart: [Position]) -> Bool {
+  match self {
+    :transit(contact) => day_chart.has(contact.from) and birth_chart.has(contact.to)
+    :retrograde(position) => day_chart.has(position) and position.is_retrograde
+    :at_home(position) =>
+      day_chart.has(position) and position.constellation.sign == position.body.home
+  }
+}
+
 pub fn omens(day_chart: [Position], birth_chart: [Position]) -> List<Omen> {
+  claim every omen in result { omen.is_in(day_chart, birth_chart) }
+
   var found = contacts(day_chart, birth_chart).map(contact => Omen.transit(contact))
   for position in day_chart {
     if position.is_retrograde { found.push(:retrograde(position)) }
@@ -84,6 +96,8 @@ const omens_to_heed = 3
 
 // Heeds the most forceful omens that come from different bodies and touch different topics.
 pub fn outlook(all_omens: [Omen], weights: Weights) -> Outlook {
+  claim every omen in result.heeded { all_omens.has(omen) }
+
   var outlook = Outlook {}
   for omen in all_omens.sorted_by(omen => -weights.force(omen)) {
     if outlook.heeded.size == omens_to_heed { break }

@@ -46,6 +46,10 @@ pub fn Position.is_at_home(self) -> Bool { @constellation.sign == @body.home }
 pub fn Sky.end_of(self, index: Size) -> Int { @constellations.get(index + 1)?.start else 360 }
 
 pub fn Sky.constellation_at(self, degree: Degree) -> Constellation {
+  claim any index in 0..@constellations.size {
+    result == @constellations[index] and result.start <= degree < @end_of(index)
+  }
+
   index = @constellations.find_last_where(each => each.start <= degree)
     else panic("the first constellation starts at 0")
   @constellations[index]
@@ -64,6 +68,13 @@ pub fn Sky.position(self, body: Body, day: Day) -> Position uses nothing {
 
 // Where every body stands on this day.
 pub fn Sky.chart(self, day: Day) -> List<Position> uses nothing {
+  claim result.size == @bodies.size
+  claim every index, position in result {
+    position.body == @bodies[index]
+      and position.day == day
+      and position.constellation == @constellation_at(position.degree)
+  }
+
   @bodies.map(body => @position(body, day))
 }
 
