@@ -98,6 +98,11 @@ pub fn Book.account_of(self, forecast: Forecast) -> read Account? {
 }
 
 pub fn Book.keep_account(edit self, take account: Account) {
+  claim every influence: Influence {
+    @weights.of(influence)
+      == (old @weights).of(influence) + if (old account).blamed == influence { 1 } else { 0 }
+  }
+
   if account.blamed is some(influence) { @weights.raise(influence) }
   @accounts.push(account)
 }

@@ -3,13 +3,31 @@ import ./almanac { cite_omen, name_influence }
 import ./book { Account, Book, Character, Forecast }
 import ./calendar { Day }
 import ./lore { Topic }
-import ./omens { Luck, Omen, Weights }
+import ./omens { Influence, Luck, Omen, Weights }
 import ./prose { Refusal, cited, columns, one_of, paragraph }
 
 // What the user says happened. `story` may be empty.
 pub data Report { person: Character, day: Day, outcome: Luck, topic: Topic?, story: Text }
 
 pub fn account_for(edit book: Book, report: Report) -> Text {
+  // A weight changes only by going up, and only for an omen of that day that excuses the miss.
+  claim every influence: Influence {
+    book.weights.of(influence) == (old book).weights.of(influence)
+      or (book.weights.of(influence) == (old book).weights.of(influence) + 1
+        and (old book).forecast_for(report.person.name, report.day) is some(missed)
+        and any omen in (old book).omens(report.person, report.day) {
+          omen.influence() == influence and excuses_miss(omen, missed, report.outcome)
+        })
+  }
+
+  // And if there is such an omen, she does learn from it.
+  claim if succeeds and (old book).forecast_for(report.person.name, report.day) is some(missed) {
+    (old book).omens(report.person, report.day)
+        .all(omen => not excuses_miss(omen, missed, report.outcome))
+      or (book.accounts.last()?.blamed is some(blamed)
+        and book.weights.of(blamed) > (old book).weights.of(blamed))
+  }
+
   forecast = open_forecast(book, report)
   culprit = overlooked(book.omens(report.person, report.day), forecast, report, book.weights)
   text = explain(forecast, report, culprit, book.weights)
@@ -41,9 +59,25 @@ fn open_forecast(book: Book, report: Report) -> Forecast {
   forecast
 }
 
+spec fn excuses_miss(omen: Omen, forecast: Forecast, outcome: Luck) -> Bool {
+  not forecast.heeded.has(omen.influence()) and match (forecast.luck, outcome) {
+    (:bad, :mixed) | (:bad, :good) | (:mixed, :good) => omen.is_fair()
+    (:good, :mixed) | (:good, :bad) | (:mixed, :bad) => not omen.is_fair()
+    else => false
+  }
+}
+
 // Finds an omen that the forecast left out, and that points the way that the day turned out. She
 // prefers one on the report's topic, and then the most forceful.
 fn overlooked(omens: [Omen], forecast: Forecast, report: Report, weights: Weights) -> Omen? {
+  claim if result is some(omen) {
+    omens.has(omen) and excuses_miss(omen, forecast, report.outcome)
+  }
+
+  claim if result is none {
+    every omen in omens { not excuses_miss(omen, forecast, report.outcome) }
+  }
+
   if report.outcome == forecast.luck { return none }
 
   went_better = Int(report.outcome) > Int(forecast.luck)

@@ -1,6 +1,6 @@
 // Searches the coming year, which is the 360 days after today.
 import ./book { Book, Character }
-import ./calendar { Day, days_in_year }
+import ./calendar { Day, days_in_year, max_year }
 import ./conditions { Condition }
 import ./prose { Refusal }
 
@@ -22,7 +22,21 @@ fn meets_all(book: Book, conditions: [Condition], day: Day) -> Bool {
 // Of the days that meet every condition, the one with the fairest omens for these people. The
 // earliest wins a tie.
 pub fn best_day(book: Book, people: [Character], conditions: [Condition]) -> Day? {
-  coming_year(book.today)
+  claim fails == (book.today >= max_year * 360)
+  claim if succeeds and result is some(day) {
+    book.today < day <= book.today + 360
+      and every condition in conditions { condition.is_met(book, day) }
+  }
+
+  claim if succeeds and result is none {
+    every day in book.today + 1..=book.today + 360 {
+      any condition in conditions { not condition.is_met(book, day) }
+    }
+  }
+
+  year = coming_year(book.today)
+  prove every day in book.today + 1..=book.today + 360 { year[day - book.today - 1] == day }
+  year
     .filter(day => meets_all(book, conditions, day))
     .min_by(day => people.sum(person => menace(book, person, day)))
 }
@@ -30,7 +44,26 @@ pub fn best_day(book: Book, people: [Character], conditions: [Condition]) -> Day
 // The first day of the dangerous week with the most bad days, and then the worst omens. Each of its
 // days meets every condition.
 pub fn worst_week(book: Book, person: Character, conditions: [Condition]) -> Day? {
-  coming_year(book.today)[..days_in_year - days_in_week + 1]
+  claim if succeeds and result is some(start) {
+    book.today < start
+      and start + 6 <= book.today + 360
+      and bad_days(book, person, start) >= 4
+      and every day in start..start + 7 {
+        every condition in conditions { condition.is_met(book, day) }
+      }
+  }
+
+  claim if succeeds and result is none {
+    every start in book.today + 1..=book.today + 354 {
+      bad_days(book, person, start) < 4 or any day in start..start + 7 {
+        any condition in conditions { not condition.is_met(book, day) }
+      }
+    }
+  }
+
+  starts = coming_year(book.today)[..days_in_year - days_in_week + 1]
+  prove every start in book.today + 1..=book.today + 354 { starts[start - book.today - 1] == start }
+  starts
     .filter(
       start => is_dangerous(book, person, start)
         and week_from(start).all(day => meets_all(book, conditions, day))
