@@ -72,3 +72,48 @@ test "a birthday stays once she has made a forecast from it" {
   expect tell(edit book, each("forget mira", "born MIRA 975-1-1")).contains("in ink")
   expect book == before
 }
+
+// A saved book holds its orbits, but not the arithmetic. If this fails, old books' skies have
+// moved.
+test "the sky of a known date is as it always was" {
+  var book = new_book(7)
+  expect tell(edit book, "sky 974-3-17") == """
+    The sky on 17 Seedwake 974:
+      Ishara   the sun             76°  in the Laughing Key
+      Haliel   the great moon     201°  in the Drowned Well    waxing
+      Druara   the Wrecker         58°  in the Laughing Key
+      Eskai    the Butcher         28°  in the Silver Bell
+      Orrara   the Tax Collector  162°  in the Sleeping Anvil
+      Quileth  the Bride           29°  in the Silver Bell
+      Ulmoth   the Gravedigger    123°  in the Iron Mask
+      Falion   the Whisperer      102°  in the Crooked Moth
+
+    """
+}
+
+table Step | line: Str {
+  next     | "next"
+  rewind   | "today yesterday"
+  forecast | "forecast Mira"
+  good     | "happened Mira good"
+  bad      | "happened Mira bad love: jilted"
+  correct  | "born mira 975-1-1"
+  forget   | "forget Mira"
+  lucky    | "lucky Mira when before 1000-1-9"
+  danger   | "danger Mira when before 1000-1-20"
+}
+
+test "after any session, the history has all that she foretold, word for word" (steps: [Step; 12]) {
+  var book = new_book(), foretold = List<Text>()
+  sky = tell(edit book, "born Mira 974-3-17\nsky 1000-1-2")
+  for step in steps {
+    reply = tell(edit book, step.line)
+    if reply.contains(" day.\n") {
+      foretold.extend(reply.split_text("\n\n").map(part => "{part}"))
+    }
+  }
+
+  history = tell(edit book, "history")
+  for text in foretold { expect history.contains(text) }
+  expect tell(edit book, "sky 1000-1-2") == sky
+}

@@ -1,7 +1,19 @@
 #!/bin/sh
-# Runs the built program, $PROGRAM, in an empty folder.
+# Plays a story through the built program, $PROGRAM, over several sessions.
 set -eu
 
-echo 'today 412-3-17' | "$PROGRAM" --seed 7 > out
-echo 'sky' | "$PROGRAM" > out
-grep -q 'The sky on 17 .* 412' out
+"$PROGRAM" --seed 7 > first <<'END'
+born Mira 974-3-17
+born Tobin 971-11-2
+forecast Mira
+END
+grep -A6 '^Mira, 1 Frostwane 1000: a mixed day' first > forecast
+
+"$PROGRAM" > second <<'END'
+happened Mira bad travel: the ferry sank
+wedding Mira and Tobin when moon waxing, not in Frostwane
+END
+grep -q 'Orrara at 204° is conjunct birth Haliel at 201°' second
+grep -q '^The best wedding day for Mira and Tobin' second
+
+echo 'history Mira' | "$PROGRAM" | grep -A6 '^Mira, 1 Frostwane 1000' | diff forecast -
