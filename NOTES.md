@@ -16,3 +16,24 @@
 4. A forecast that I've been shown is kept word for word, however she later explains it.
 5. What she blames for a miss was in that day's sky, wasn't in her forecast, and points the way
    that things went. From then on it weighs more, and nothing else has changed weight.
+
+## Other rules that a user would notice
+- An angle counts within 5° of exact, between the whole degrees that she prints.
+- A forecast goes by the three most forceful omens that differ in body and topic. The day is good or
+  bad if one side has more than twice the force of the other, and otherwise mixed.
+- Weights are shared by all of a book's characters. They affect forecasts and searches, and not
+  temperaments or matches.
+- A day is forecast once for each person, and may be in the past. She stands by that verdict in
+  later searches, whatever she has learned since.
+- The coming year is the 360 days after today. A week is any 7 days in a row.
+- A wedding day is good for both, and the planet of love isn't retrograde.
+- A dangerous week has at least 4 bad days, and each of its days meets the conditions.
+- A recommendation or a warning comes with its daily forecasts, which are kept like any others.
+- A condition that she can't read refuses the whole search.
+- She accounts only for a day that she forecast and that has come, and only once.
+- She makes no forecast for a day before a birthday, and no search for someone who isn't born yet.
+- A birthday can be corrected, or a character forgotten, until her first forecast for them.
+- Names ignore letter case. A name can't end in a date, or hold a comma, a colon, "and" or "when".
+- Years run from -999,999,999 to 999,999,999, with a year 0.
+- A line that she refuses gets a reply, and the session goes on. A book that can't be read or saved,
+  or a `--seed` that isn't the book's, ends the program with exit code 1.
