@@ -87,3 +87,13 @@ test "no week has more bad days than the one that she warns of" {
     expect bad_days(book, person, start) <= bad_days(book, person, worst)
   }
 }
+
+test "no day has fairer omens than the one that she picks" {
+  book = example_book()
+  person = book.characters[each(0, 1, 2)]
+  best = book.outlook(person, best_day(book, [person], []) else panic("any day would do"))
+  for day in 360_001..=360_360 {
+    other = book.outlook(person, day)
+    expect other.fair - other.ill <= best.fair - best.ill
+  }
+}

@@ -28,3 +28,17 @@ test "with enough weight, any omen is the first that she heeds" (seed: Int, day:
 }
 
 expect outlook([], Weights {}).luck() == :mixed
+
+test "the ill omens are squares, oppositions, retrogrades and harsh conjunctions" (
+  seed: Int,
+  day: i32,
+) {
+  sky = create_sky(seed)
+  harsh = sky.bodies.filter(body => body.figure.is_harsh).map(body => body.name)
+  for omen in omens(sky.chart(day), sky.chart(0)) {
+    influence = omen.influence()
+    is_ill = influence.manner is :angle(:square) | :angle(:opposite) | :retrograde
+      or (influence.manner == :angle(:conjunct) and harsh.has(influence.body))
+    expect omen.is_fair() != is_ill
+  }
+}
