@@ -19,6 +19,8 @@
 
 ## Other rules that a user would notice
 - An angle counts within 5° of exact, between the whole degrees that she prints.
+- A moon is new within 15° of the sun, and full from 165° to 195° ahead of it. It's waxing from 16°
+  to 164° ahead, and waning from 196° to 344°. These too are the whole degrees that she prints.
 - A forecast goes by the three most forceful omens that differ in body and topic. The day is good or
   bad if one side has more than twice the force of the other, and otherwise mixed.
 - Weights are shared by all of a book's characters. They affect forecasts and searches, and not

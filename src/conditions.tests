@@ -73,6 +73,32 @@ test "each condition is met on just the days when her printed sky and forecasts 
   expect 0 < days.count(day => condition.is_met(book, day)) < 360
 }
 
+test "a phase that's printed or asked for goes by how far the moon is ahead of the sun" {
+  // This sky has a dark moon too.
+  book = new_book(1)
+  moon = book.sky.bodies[each(1, 2)].name
+  var leads = Set<Int>()
+  for day in 0..1500 {
+    row = row_for(book, moon, day)
+    lead = (degree_in(row) - degree_in(row_for(book, book.sky.bodies[0].name, day))).floor_mod(360)
+    leads.add(lead)
+    for phase in ["new", "waxing", "full", "waning"] {
+      is_due = phase == phase_at(lead)
+      expect row.replace(",", "").words().has(phase) == is_due
+      expect read(book, "{moon} {phase}")[0].is_met(book, day) == is_due
+    }
+  }
+
+  expect [15, 16, 164, 165, 195, 196, 344, 345].all(edge => leads.has(edge))
+}
+
+table phase_at(degrees_ahead: Int) -> Str {
+  16..=164  => "waxing"
+  165..=195 => "full"
+  196..=344 => "waning"
+  else      => "new"
+}
+
 test "conditions are joined by commas or and" {
   conditions = read(example_book(), "moon full,in 3, and sun direct AND not in 4")
   expect conditions.map(each => each.wording) == ["moon full", "in 3", "sun direct", "not in 4"]

@@ -80,8 +80,24 @@ pub fn Sky.chart(self, day: Day) -> List<Position> uses nothing {
 
 pub type Phase = new | waxing | full | waning
 
+// What each phase means. It's worded apart from the code below, which is checked against it.
+pub spec fn is_in_phase(moon: Degree, phase: Phase, sun: Degree) -> Bool {
+  ahead = (moon - sun).floor_mod(360)
+  behind = (sun - moon).floor_mod(360)
+  match phase {
+    :new => min(ahead, behind) <= 15
+    :full => min(ahead, behind) >= 180 - 15
+    :waxing => 15 < ahead < 180 - 15
+    :waning => 15 < behind < 180 - 15
+  }
+}
+
 // How a moon looks, which depends on how far ahead of the sun it is.
 pub fn Sky.phase(self, moon: Body, day: Day) -> Phase {
+  claim every phase: Phase {
+    (result == phase) == is_in_phase(moon.orbit.degree(day), phase, @bodies[0].orbit.degree(day))
+  }
+
   match (moon.orbit.degree(day) - @bodies[0].orbit.degree(day)).floor_mod(360) {
     16..=164 => :waxing
     165..=195 => :full
