@@ -1,0 +1,17 @@
+import ./helpers { tell }
+
+// A book that an earlier version saved, and what that version replied to each line after a "> ". On
+// those dates, each body is at home, each planet is retrograde and both moons show every phase.
+// Don't make these files again to get the test to pass: if it fails, old books have changed.
+const old_book: [u8] = embed "golden/old_book.json"
+const old_replies: [u8] = embed "golden/old_replies.txt"
+
+test "an old book has the skies, the history and the lessons that it always had" {
+  var book = json.decode_saved<Book>(old_book)
+  exchanges = old_replies.utf8_lossy().split_text("> ").filter(each => not each.is_empty())
+  expect exchanges.size == 12
+  for exchange in exchanges {
+    (line, reply) = exchange.cut('\n')
+    expect tell(edit book, line) == reply
+  }
+}
