@@ -1,12 +1,12 @@
 // What a user can ask of a day.
-import ./angles { Aspect, angle_between }
+import ./angles { Aspect, angle_between, is_at_angle }
 import ./book { Book, Character }
 import ./calendar { Day, Month, date_of }
 import ./lore { Sign }
 import ./omens { Luck }
 import ./parsing { character, date_or_today }
 import ./prose { Refusal }
-import ./sky { Body, Phase, Sky }
+import ./sky { Body, Phase, Sky, is_in_phase }
 
 pub type Fact =
   | in_month(Month)
@@ -21,7 +21,25 @@ pub type Fact =
 // The fact has to be true if it's wanted, and false if it isn't.
 pub data Condition { fact: Fact, is_wanted: Bool = true, wording: Text }
 
+// What each fact means. It's worded apart from the code below, which is checked against it.
+spec fn Fact.holds(self, book: Book, day: Day) -> Bool {
+  match self {
+    :in_month(month) => (month - 1) * 30 <= day.floor_mod(360) < month * 30
+    :after(limit) => limit < day
+    :before(limit) => day < limit
+    :in_sign(body, sign) => book.sky.constellation_at(body.orbit.degree(day)).sign == sign
+    :retrograde(body) => body.orbit.is_retrograde(day)
+    :phase(moon, phase) =>
+      is_in_phase(moon.orbit.degree(day), phase, book.sky.bodies[0].orbit.degree(day))
+    :angle(one, aspect, other) =>
+      is_at_angle(one.orbit.degree(day), aspect, other.orbit.degree(day))
+    :luck(person, luck) => book.luck(person, day) == luck
+  }
+}
+
 pub fn Condition.is_met(self, book: Book, day: Day) -> Bool {
+  claim result == if @is_wanted { @fact.holds(book, day) } else { not @fact.holds(book, day) }
+
   @fact.is_true(book, day) == @is_wanted
 }
 

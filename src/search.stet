@@ -79,6 +79,8 @@ pub fn worst_week(book: Book, person: Character, conditions: [Condition]) -> Day
 pub fn week_from(start: Day) -> List<Day> { List.filled_by(days_in_week, index => start + index) }
 
 pub fn bad_days(book: Book, person: Character, start: Day) -> Int {
+  claim result == range_list(0, 7).count(later => book.luck(person, start + later) == :bad)
+
   week_from(start).count(day => book.luck(person, day) == :bad)
 }
 
