@@ -2,54 +2,118 @@
 // that she can be held to it later.
 import ./almanac { cite_place }
 import ./book { Advice, Book, Character }
-import ./calendar { Day }
-import ./conditions { Condition }
+import ./calendar { Day, max_year }
+import ./conditions { Condition, all_hold, both_hold }
 import ./forecasts { check_born, forecast }
 import ./prose { columns, paragraph }
 import ./search {
   bad_days, bad_days_in_dangerous_week, best_day, coming_year, week_from, worst_week,
 }
 
-// A wedding needs a good day for both, and no planet of love running backward.
-pub fn wedding(edit book: Book, one: Character, other: Character, asked: [Condition]) -> Text {
-  planets = book.sky.bodies.filter(body => body.figure.topic == :love)
+const no_day = "No day in the coming year meets every condition, and I won't pretend that one does."
+
+pub table Occasion | title: Str {
+  wedding          | "wedding day"
+  lucky_day        | "day"
+}
+
+// All that the user asked of a day. A wedding also needs no planet of love running backward.
+spec fn suits(
+  book: Book,
+  occasion: Occasion,
+  people: [Character],
+  asked: [Condition],
+  day: Day,
+) -> Bool {
+  opaque
+  every person in people { book.luck(person, day) == :good }
+    and all_hold(asked, book, day)
+    and (occasion != :wedding or every body in book.sky.bodies {
+      if body.figure.topic == :love { not body.orbit.is_retrograde(day) }
+    })
+}
+
+spec fn has_day(book: Book, occasion: Occasion, people: [Character], asked: [Condition]) -> Bool {
+  any day in book.today + 1..=book.today + 360 { suits(book, occasion, people, asked, day) }
+}
+
+pub fn recommend(
+  edit book: Book,
+  occasion: Occasion,
+  people: [Character],
+  asked: [Condition],
+) -> Text {
+  claim fails
+    == ((old book).today >= max_year * 360
+      or people.any(person => person.birthday > (old book).today))
+
+  // If any day will do, she names one that does, and keeps what she said.
+  claim if succeeds and has_day(old book, occasion, people, asked) {
+    any advice in book.advice {
+      book.today < advice.day <= book.today + 360
+        and suits(old book, occasion, people, asked, advice.day)
+        and advice.names == people.map(person => person.name)
+        and advice.text.starts_with(announce(old book, occasion, people, advice.day))
+        and result.starts_with(advice.text)
+    }
+  }
+
+  // Otherwise she says so, and writes nothing down.
+  claim if succeeds and not has_day(old book, occasion, people, asked) {
+    identical(book, old book) and result.starts_with(paragraph(no_day))
+  }
+
+  for person in people { check_born(book, person, book.today) }
+  conditions = conditions_for(book, occasion, people, asked)
+  day = best_day(book, people, conditions) else return paragraph(no_day) + tally(book, conditions)
+
+  prove all_hold(conditions, book, day)
+  prove suits(book, occasion, people, asked, day)
+  advice = Advice {
+    names: people.map(person => person.name),
+    day,
+    text: announce(book, occasion, people, day) + justify(book, conditions, day),
+  }
+
+  prove advice.text.starts_with(announce(book, occasion, people, day))
+  give(edit book, advice, people, [day])
+}
+
+fn conditions_for(
+  book: Book,
+  occasion: Occasion,
+  people: [Character],
+  asked: [Condition],
+) -> List<Condition> {
+  claim every day: Day {
+    suits(book, occasion, people, asked, day) == all_hold(result, book, day)
+  }
+
+  good = people.map(person => Condition {
+    fact: :luck(person, :good),
+    wording: "good for {person.name}",
+  })
+
+  planets = book.sky.bodies.filter(body => occasion == :wedding and body.figure.topic == :love)
   direct = planets.map(planet => Condition {
     fact: :retrograde(planet),
     is_wanted: false,
     wording: "{planet.name} direct",
   })
 
-  recommend(edit book, "wedding day", [one, other], direct + asked)
-}
-
-pub fn lucky_day(edit book: Book, people: [Character], asked: [Condition]) -> Text {
-  recommend(edit book, "day", people, asked)
-}
-
-fn recommend(edit book: Book, occasion: Str, people: [Character], asked: [Condition]) -> Text {
-  for person in people { check_born(book, person, book.today) }
-  names = people.map(person => person.name)
-  conditions = people.map(person => Condition {
-    fact: :luck(person, :good),
-    wording: "good for {person.name}",
-  }) + asked
-
-  day = best_day(book, people, conditions)
-    else return paragraph(
-      "No day in the coming year meets every condition, and I won't pretend that one does."
-    ) + tally(book, conditions)
-
-  var text = paragraph("The best {occasion} for {names.join(" and ")} is {book.show(day)}.")
-    + paragraph("It meets every condition: {wordings(conditions)}.", indent: 2)
-  for position in book.sky.chart(day) {
-    if conditions.any(condition => condition.fact.bodies().has(position.body)) {
-      text.add("    ({cite_place(position)})\n")
-    }
+  prove every body in book.sky.bodies {
+    if occasion == :wedding and body.figure.topic == :love { planets.has(body) }
   }
 
-  book.keep_advice(Advice { names, day, text })
-  for person in people { text.add("\n" + forecast(edit book, person, day)) }
-  text
+  prove every day: Day {
+    all_hold(good + direct + asked, book, day)
+      == (all_hold(good, book, day) and all_hold(direct, book, day) and all_hold(asked, book, day))
+  } by {
+    both_hold(good, direct, book, day)
+    both_hold(good + direct, asked, book, day)
+  }
+
+  good + direct + asked
 }
 
 pub fn dangerous_week(edit book: Book, person: Character, asked: [Condition]) -> Text {
@@ -62,7 +126,6 @@ pub fn dangerous_week(edit book: Book, person: Character, asked: [Condition]) ->
     ) + tally(book, asked)
   }
 
-  week = week_from(start)
   var text = paragraph("The most dangerous week for {person.name} begins on {book.show(start)}.")
     + paragraph(
       "{bad_days(book, person, start)} of its 7 days are bad. Settle your affairs.",
@@ -72,8 +135,43 @@ pub fn dangerous_week(edit book: Book, person: Character, asked: [Condition]) ->
     text.add(paragraph("Each day meets every condition: {wordings(asked)}.", indent: 2))
   }
 
-  book.keep_advice(Advice { names: [person.name], day: start, text })
-  for day in week { text.add("\n" + forecast(edit book, person, day)) }
+  give(edit book, Advice { names: [person.name], day: start, text }, [person], week_from(start))
+}
+
+fn announce(book: Book, occasion: Occasion, people: [Character], day: Day) -> Text {
+  names = people.map(person => person.name).join(" and ")
+  paragraph("The best {occasion.title} for {names} is {book.show(day)}.")
+}
+
+// Lists the conditions, and where each body that they name stands on this day.
+fn justify(book: Book, conditions: [Condition], day: Day) -> Text {
+  var text = paragraph("It meets every condition: {wordings(conditions)}.", indent: 2)
+  for position in book.sky.chart(day) {
+    if conditions.any(condition => condition.fact.bodies().has(position.body)) {
+      text.add("    ({cite_place(position)})\n")
+    }
+  }
+
+  text
+}
+
+// Keeps the advice, and returns its text and then these people's forecasts for these days.
+fn give(edit book: Book, advice: Advice, people: [Character], days: [Day]) -> Text {
+  claim book.follows(old book) and book.today == (old book).today
+  claim book.advice.has(advice)
+  claim if succeeds { result.starts_with(advice.text) }
+  claim if every person in people {
+    every day in days { person.birthday <= day }
+  } {
+    succeeds
+  }
+
+  book.keep_advice(advice)
+  var text = copy advice.text
+  for person in people {
+    for day in days { text.add("\n" + forecast(edit book, person, day)) }
+  }
+
   text
 }
 

@@ -97,3 +97,47 @@ test "no day has fairer omens than the one that she picks" {
     expect other.fair - other.ill <= best.fair - best.ill
   }
 }
+
+fn book_of_six() -> Book {
+  var book = example_book()
+  _ = tell(edit book, "born Ada 960-1-9\nborn Bram 981-7-30\nborn Cleo 955-12-1")
+  book
+}
+
+test "a lucky day is good for everyone who was named, and comes with each one's forecast" {
+  var book = book_of_six()
+  names = book.characters.first_items(each(1..=5)).map(person => person.name)
+  parts = tell(edit book, "lucky {names.join(" and ")}").split_text("\n\n").map(part => "{part}")
+  date = book.show(book.advice[0].day)
+  expect unwrapped(parts[0]).starts_with("The best day for {names.join(" and ")} is {date}.")
+  expect parts[1..].map(part => "{part.cut('\n').0}")
+    == names.map(name => "{name}, {date}: a good day.")
+}
+
+test "no day is recommended if each is less than good for someone" {
+  var book = book_of_six()
+  expect tell(edit book, "lucky Mira and Tobin and Pip and Ada and Bram and Cleo")
+    .starts_with("No day")
+  for day in 360_001..=360_360 {
+    expect book.characters.any(person => not looks_like(book, day, person.name, "good"))
+  }
+}
+
+fn unwrapped(text: Str) -> Text { text.words().list().join(" ") }
+
+test "each recommendation is kept once, even if others are for the same day" {
+  var book = example_book()
+  both = tell(edit book, "lucky Mira and Tobin")
+  day = book.advice[0].day
+  only_then = "when after {book.show(day - 1)}, before {book.show(day + 1)}"
+  mira = tell(edit book, "lucky Mira {only_then}")
+  tobin = tell(edit book, "lucky Tobin {only_then}")
+  expect tell(edit book, "lucky Mira {only_then}") == mira
+  expect book.advice.map(advice => advice.day) == [day, day, day]
+
+  // A reply has the recommendation, and then the forecasts.
+  [for_both, mira_forecast, tobin_forecast] = both.split_text("\n\n") else panic("not {both}")
+  (for_mira, for_tobin) = (mira.cut_text("\n\n").0, tobin.cut_text("\n\n").0)
+  expect tell(edit book, "history Mira") == "{for_both}\n\n{for_mira}\n\n{mira_forecast}\n"
+  expect tell(edit book, "history Tobin") == "{for_both}\n\n{for_tobin}\n\n{tobin_forecast}"
+}

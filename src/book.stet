@@ -115,5 +115,7 @@ pub fn Book.luck(self, person: Character, day: Day) -> Luck? {
 }
 
 pub fn Book.keep_advice(edit self, take advice: Advice) {
+  claim @advice.has(old advice)
+
   if not @advice.has(advice) { @advice.push(advice) }
 }

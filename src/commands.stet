@@ -87,11 +87,11 @@ fn obey(edit book: Book, words: [Str]) -> Text {
     "wedding" => {
       (names, asked) = split_conditions(book, rest)
       (one, other) = couple(book, names)
-      advice.wedding(edit book, one, other, asked)
+      advice.recommend(edit book, :wedding, [one, other], asked)
     }
     "lucky" => {
       (names, asked) = split_conditions(book, rest)
-      advice.lucky_day(edit book, characters(book, names), asked)
+      advice.recommend(edit book, :lucky_day, characters(book, names), asked)
     }
     "danger" => {
       (name, asked) = split_conditions(book, rest)

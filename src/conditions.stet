@@ -37,8 +37,25 @@ spec fn Fact.holds(self, book: Book, day: Day) -> Bool {
   }
 }
 
+pub spec fn Condition.holds(self, book: Book, day: Day) -> Bool {
+  if @is_wanted { @fact.holds(book, day) } else { not @fact.holds(book, day) }
+}
+
+pub spec fn all_hold(conditions: [Condition], book: Book, day: Day) -> Bool {
+  opaque
+  every condition in conditions { condition.holds(book, day) }
+}
+
+pub proof fn both_hold(first: [Condition], second: [Condition], book: Book, day: Day) {
+  claim all_hold(first + second, book, day)
+    == (all_hold(first, book, day) and all_hold(second, book, day))
+
+  prove every i in 0..first.size { identical((first + second)[i], first[i]) }
+  prove every i in 0..second.size { identical((first + second)[first.size + i], second[i]) }
+}
+
 pub fn Condition.is_met(self, book: Book, day: Day) -> Bool {
-  claim result == if @is_wanted { @fact.holds(book, day) } else { not @fact.holds(book, day) }
+  claim result == @holds(book, day)
 
   @fact.is_true(book, day) == @is_wanted
 }

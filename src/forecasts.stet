@@ -9,6 +9,7 @@ import ./prose { Refusal, capitalized, cited, one_of, paragraph }
 // She forecasts each day once for each person. After that, she reads out what she wrote.
 pub fn forecast(edit book: Book, person: Character, day: Day) -> Text {
   claim book.follows(old book)
+  claim if person.birthday <= day { succeeds }
   claim if (old book).forecast_for(person.name, day) is some(kept) {
     succeeds and result == kept.text
   }

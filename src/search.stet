@@ -1,7 +1,7 @@
 // Searches the coming year, which is the 360 days after today.
 import ./book { Book, Character }
 import ./calendar { Day, days_in_year, max_year }
-import ./conditions { Condition }
+import ./conditions { Condition, all_hold }
 import ./prose { Refusal }
 
 pub const days_in_week = 7
@@ -16,7 +16,17 @@ pub fn coming_year(today: Day) -> List<Day> {
 }
 
 fn meets_all(book: Book, conditions: [Condition], day: Day) -> Bool {
+  claim result == all_hold(conditions, book, day)
+
   conditions.all(condition => condition.is_met(book, day))
+}
+
+fn meets_all_week(book: Book, conditions: [Condition], start: Day) -> Bool {
+  claim result == every day in start..start + 7 { all_hold(conditions, book, day) }
+
+  week = week_from(start)
+  prove every day in start..start + 7 { week[day - start] == day }
+  week.all(day => meets_all(book, conditions, day))
 }
 
 // Of the days that meet every condition, the one with the fairest omens for these people. The
@@ -24,14 +34,11 @@ fn meets_all(book: Book, conditions: [Condition], day: Day) -> Bool {
 pub fn best_day(book: Book, people: [Character], conditions: [Condition]) -> Day? {
   claim fails == (book.today >= max_year * 360)
   claim if succeeds and result is some(day) {
-    book.today < day <= book.today + 360
-      and every condition in conditions { condition.is_met(book, day) }
+    book.today < day <= book.today + 360 and all_hold(conditions, book, day)
   }
 
   claim if succeeds and result is none {
-    every day in book.today + 1..=book.today + 360 {
-      any condition in conditions { not condition.is_met(book, day) }
-    }
+    every day in book.today + 1..=book.today + 360 { not all_hold(conditions, book, day) }
   }
 
   year = coming_year(book.today)
@@ -48,26 +55,20 @@ pub fn worst_week(book: Book, person: Character, conditions: [Condition]) -> Day
     book.today < start
       and start + 6 <= book.today + 360
       and bad_days(book, person, start) >= 4
-      and every day in start..start + 7 {
-        every condition in conditions { condition.is_met(book, day) }
-      }
+      and every day in start..start + 7 { all_hold(conditions, book, day) }
   }
 
   claim if succeeds and result is none {
     every start in book.today + 1..=book.today + 354 {
-      bad_days(book, person, start) < 4 or any day in start..start + 7 {
-        any condition in conditions { not condition.is_met(book, day) }
-      }
+      bad_days(book, person, start) < 4
+        or any day in start..start + 7 { not all_hold(conditions, book, day) }
     }
   }
 
   starts = coming_year(book.today)[..days_in_year - days_in_week + 1]
   prove every start in book.today + 1..=book.today + 354 { starts[start - book.today - 1] == start }
   starts
-    .filter(
-      start => is_dangerous(book, person, start)
-        and week_from(start).all(day => meets_all(book, conditions, day))
-    )
+    .filter(start => is_dangerous(book, person, start) and meets_all_week(book, conditions, start))
     .min_by(
       start => (
         -bad_days(book, person, start),
