@@ -116,26 +116,60 @@ fn conditions_for(
   good + direct + asked
 }
 
+// The 7 days from `start` have at least 4 bad ones, and each meets all that was asked.
+spec fn threatens(book: Book, person: Character, asked: [Condition], start: Day) -> Bool {
+  bad_days(book, person, start) >= 4
+    and every day in start..start + 7 { all_hold(asked, book, day) }
+}
+
+spec fn has_week(book: Book, person: Character, asked: [Condition]) -> Bool {
+  any start in book.today + 1..=book.today + 354 { threatens(book, person, asked, start) }
+}
+
 pub fn dangerous_week(edit book: Book, person: Character, asked: [Condition]) -> Text {
-  check_born(book, person, book.today)
-  start = worst_week(book, person, asked) else {
-    proviso = if asked.is_empty() { "" } else { " and meets every condition throughout" }
-    return paragraph(
-      "No week in the coming year has {bad_days_in_dangerous_week} bad days for "
-        + "{person.name}{proviso}."
-    ) + tally(book, asked)
+  claim fails == ((old book).today >= max_year * 360 or person.birthday > (old book).today)
+
+  // If there's such a week, she names one, and keeps what she said.
+  claim if succeeds and has_week(old book, person, asked) {
+    any advice in book.advice {
+      book.today < advice.day <= book.today + 354
+        and threatens(old book, person, asked, advice.day)
+        and advice.names == [person.name]
+        and advice.text.starts_with(warn(old book, person, advice.day))
+        and result.starts_with(advice.text)
+    }
   }
 
-  var text = paragraph("The most dangerous week for {person.name} begins on {book.show(start)}.")
-    + paragraph(
-      "{bad_days(book, person, start)} of its 7 days are bad. Settle your affairs.",
-      indent: 2,
-    )
+  // Otherwise she says so, and writes nothing down.
+  claim if succeeds and not has_week(old book, person, asked) {
+    identical(book, old book) and result.starts_with(no_week(person, asked))
+  }
+
+  check_born(book, person, book.today)
+  start = worst_week(book, person, asked) else return no_week(person, asked) + tally(book, asked)
+  var text = warn(book, person, start)
   if not asked.is_empty() {
     text.add(paragraph("Each day meets every condition: {wordings(asked)}.", indent: 2))
   }
 
+  prove threatens(book, person, asked, start)
+  prove text.starts_with(warn(book, person, start))
   give(edit book, Advice { names: [person.name], day: start, text }, [person], week_from(start))
+}
+
+fn warn(book: Book, person: Character, start: Day) -> Text {
+  paragraph("The most dangerous week for {person.name} begins on {book.show(start)}.") + paragraph(
+    "{bad_days(book, person, start)} of its 7 days are bad. Settle your affairs.",
+    indent: 2,
+  )
+}
+
+fn no_week(person: Character, asked: [Condition]) -> Text {
+  proviso = if asked.is_empty() { "" } else { " and meets every condition throughout" }
+  paragraph(
+    "No week in the coming year has {bad_days_in_dangerous_week} bad days for "
+      + "{person.name}{proviso}."
+  )
 }
 
 fn announce(book: Book, occasion: Occasion, people: [Character], day: Day) -> Text {

@@ -141,3 +141,19 @@ test "each recommendation is kept once, even if others are for the same day" {
   expect tell(edit book, "history Mira") == "{for_both}\n\n{for_mira}\n\n{mira_forecast}\n"
   expect tell(edit book, "history Tobin") == "{for_both}\n\n{for_tobin}\n\n{tobin_forecast}"
 }
+
+test "a warning comes with the forecasts of its 7 days, and counts the bad ones among them" {
+  var book = example_book()
+  name = each("Mira", "Tobin", "Pip")
+  parts = tell(edit book, "danger {name}").split_text("\n\n").map(part => "{part}")
+  start = book.advice[0].day
+  expect parts.size == 8
+  for later, part in parts[1..] {
+    expect part.starts_with("{name}, {book.show(start + later)}: a ")
+  }
+
+  bad = parts.count(part => part.contains(": a bad day.\n"))
+  expect unwrapped(parts[0])
+    == "The most dangerous week for {name} begins on {book.show(start)}. {bad} of its 7 days are "
+      + "bad. Settle your affairs."
+}

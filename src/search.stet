@@ -51,6 +51,7 @@ pub fn best_day(book: Book, people: [Character], conditions: [Condition]) -> Day
 // The first day of the dangerous week with the most bad days, and then the worst omens. Each of its
 // days meets every condition.
 pub fn worst_week(book: Book, person: Character, conditions: [Condition]) -> Day? {
+  claim fails == (book.today >= max_year * 360)
   claim if succeeds and result is some(start) {
     book.today < start
       and start + 6 <= book.today + 360
