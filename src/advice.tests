@@ -1,4 +1,4 @@
-import ./citations { check_citations, row_for }
+import ./citations { check_citations, row_for, typed }
 import ./conditions { Example, example_book, looks_like }
 import ./helpers { tell }
 
@@ -156,4 +156,25 @@ test "a warning comes with the forecasts of its 7 days, and counts the bad ones 
   expect unwrapped(parts[0])
     == "The most dangerous week for {name} begins on {book.show(start)}. {bad} of its 7 days are "
       + "bad. Settle your affairs."
+}
+
+test "one condition that no day meets stops a search, wherever it is in a long list" {
+  var book = example_book()
+  command = each("lucky Mira", "wedding Mira and Tobin", "danger Mira")
+  var wordings = List.filled_by(30, index => "after {index}-1-1")
+  wordings.insert(each(0, 1, 3, 5, 10, 30), "sun retrograde")
+  reply = tell(edit book, "{command} when {wordings.join(", ")}")
+  expect reply.starts_with("No ") and book == example_book()
+  expect wordings.all(wording => reply.contains("  {wording}\n"))
+}
+
+test "a long list of conditions is met and listed whole, and its last one can decide the day" {
+  var book = example_book()
+  command = each("lucky Mira", "wedding Mira and Tobin", "danger Mira")
+  _ = tell(edit book, command)
+  usual = book.advice[0].day
+  month = usual.floor_mod(360) / 30 + 1
+  wordings = (List.filled_by(30, index => "after {index}-1-1") + ["not in {month}"]).join(", ")
+  expect unwrapped(tell(edit book, "{command} when {wordings}")).contains(" {wordings}. ")
+  expect not typed(book.advice[1].day).contains("-{month}-")
 }

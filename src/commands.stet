@@ -67,6 +67,18 @@ pub fn respond(edit book: Book, line: [u8]) -> Text {
 }
 
 fn obey(edit book: Book, words: [Str]) -> Text {
+  // A search is handed every name and every condition that was read from the line.
+  claim before advice.recommend(_, _, people, asked) {
+    last characters returned named
+      and named == people
+      and last split_conditions returned parts
+      and parts.1 == asked
+  }
+
+  claim before advice.dangerous_week(_, _, asked) {
+    last split_conditions returned parts and parts.1 == asked
+  }
+
   verb = words.first() else return ""
   rest = words[1..]
   match verb.lower_ascii() {

@@ -104,6 +104,45 @@ test "conditions are joined by commas or and" {
   expect conditions.map(each => each.wording) == ["moon full", "in 3", "sun direct", "not in 4"]
 }
 
+test "each of many conditions is read as it would be alone" (examples: List<Example>) {
+  book = example_book()
+  wordings = (examples + Example.all).map(example => example.wording)
+  expect read(book, wordings.join(each(", ", ",", " and ", ", and ")))
+    == wordings.flat_map(wording => read(book, wording))
+}
+
+test "each body, constellation, angle, month and person is read as the one that was named" {
+  var book = new_book(each(1, 2, 7))
+  _ = tell(edit book, "born Mira 974-3-17\nborn Mira the Younger 999-1-1")
+  var cases = List<(Text, Fact)>()
+  for body in book.sky.bodies {
+    cases.push(("{body.name} retrograde", :retrograde(body)))
+    cases.push(("{body.name} at home", :in_sign(body, body.home)))
+    for place in book.sky.constellations {
+      cases.push(("{body.name} in the {place.name}", :in_sign(body, place.sign)))
+    }
+
+    for other in book.sky.bodies {
+      for aspect in Aspect.all {
+        cases.push(("{body.name} {aspect} {other.name}", :angle(body, aspect, other)))
+      }
+    }
+  }
+
+  for index, name in book.sky.calendar.months { cases.push(("in {name}", :in_month(index + 1))) }
+  for person in book.characters {
+    for luck in Luck.all {
+      cases.push(("{luck} for {person.name}", :luck(person, luck)))
+    }
+  }
+
+  for (wording, fact) in cases {
+    expect read(book, wording) == [Condition { fact, wording }]
+    expect read(book, "not {wording}")
+      == [Condition { fact, is_wanted: false, wording: "not {wording}" }]
+  }
+}
+
 test "a condition that she can't read is never skipped" {
   bad = each(
     "not",
