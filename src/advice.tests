@@ -1,6 +1,6 @@
 import ./citations { check_citations, row_for, typed }
 import ./conditions { Example, example_book, looks_like }
-import ./helpers { tell }
+import ./helpers { tell, unwrapped }
 
 fn when(examples: [Example]) -> Text { "when " + examples.map(each => each.wording).join(", ") }
 
@@ -122,8 +122,6 @@ test "no day is recommended if each is less than good for someone" {
     expect book.characters.any(person => not looks_like(book, day, person.name, "good"))
   }
 }
-
-fn unwrapped(text: Str) -> Text { text.words().list().join(" ") }
 
 test "each recommendation is kept once, even if others are for the same day" {
   var book = example_book()

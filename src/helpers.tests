@@ -10,3 +10,6 @@ pub fn tell(edit book: Book, lines: Str) -> Text {
 }
 
 pub fn new_book(seed: Int = 7) -> Book { Book.new(creation.create_sky(seed)) }
+
+// The text on one line, with single spaces.
+pub fn unwrapped(text: Str) -> Text { text.words().list().join(" ") }

@@ -1,4 +1,4 @@
-import ./helpers { new_book, tell }
+import ./helpers { new_book, tell, unwrapped }
 
 // Under this sky, she foretells Mira a mixed day.
 fn book_with_forecast() -> Book {
@@ -81,4 +81,63 @@ fn bad_days_in_1001(book: Book) -> Int {
   List
     .filled_by(360, day => book.outlook(book.characters[0], 1001 * 360 + day).luck())
     .count(luck => luck == :bad)
+}
+
+// The ways that a printed citation can be read: a name for the influence, and whether it's fair. A
+// planet can be both retrograde and at home, and a conjunction can go either way.
+fn readings(line: Str) -> List<(Text, Bool)> {
+  citation = line.strip_prefix("    (") else return []
+  [body, "at", _, "is", manner, ..] = citation.words().list() else panic("can't read {line}")
+  var found: List<(Text, Bool)> = match manner {
+    "conjunct" => [("{body}'s conjunctions", true), ("{body}'s conjunctions", false)]
+    "sextile" => [("{body}'s sextiles", true)]
+    "square" => [("{body}'s squares", false)]
+    "trine" => [("{body}'s trines", true)]
+    "opposite" => [("{body}'s oppositions", false)]
+    "retrograde" => [("{body} in retrograde", false)]
+    else => []
+  }
+
+  if citation.ends_with(", its home)") { found.push(("{body} at home", true)) }
+  found
+}
+
+test "what she blames is named as she cites it, and the lessons add up what she has blamed" {
+  var book = new_book(each(1, 7)), weights = Map<Text, Int>()
+  _ = tell(edit book, "born Mira 974-3-17")
+  for turn in 0..300 {
+    forecast = tell(edit book, "next 7\nforecast Mira")
+    went_better =
+      forecast.contains(": a bad day.") or (forecast.contains(": a mixed day.") and turn % 2 == 0)
+    outcome = if went_better { "good" } else { "bad" }
+    excuse = tell(edit book, "happened Mira {outcome} {Topic.all[turn / 2 % 6]}")
+    if unwrapped(excuse).ends_with("I was wrong.") { continue }
+
+    [(name, _)] = excuse.lines().flat_map(readings).filter(((_, is_fair)) => is_fair == went_better)
+      else panic("one citation should point the way that the day went: {excuse}")
+    weight = weights.get(name) else 1
+    weights[name] = weight + 1
+    expect unwrapped(excuse)
+      .contains(if went_better { "which favored" } else { "which threatened" })
+    expect unwrapped(excuse)
+      .contains(" {name}. I am raising the weight from {weight} to {weight + 1}.")
+
+    // The forecast may cite a planet for being at home, and overlook that it's retrograde.
+    expect forecast.lines()
+      .filter(line => not (line.contains("retrograde") and line.contains("its home")))
+      .flat_map(readings)
+      .all(((cited_name, _)) => cited_name != name)
+  }
+
+  rows = tell(edit book, "lessons").lines()[1..].map(unwrapped)
+  expect rows.sorted() == weights.map((name, weight) => "{weight} {name}").sorted()
+  expect rows
+    .map(row => row.cut(' ').0.to_int() else panic("can't read {row}"))
+    .reversed()
+    .is_sorted()
+  for kind in [
+    "conjunctions", "sextiles", "squares", "trines", "oppositions", "retrograde", "home",
+  ] {
+    expect rows.any(row => row.ends_with(kind))
+  }
 }
