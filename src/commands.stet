@@ -63,6 +63,11 @@ pub fn is_farewell(line: [u8]) -> Bool {
 pub fn respond(edit book: Book, line: [u8]) -> Text {
   claim book.follows(old book)
 
+  // Only a report of what happened can change a weight.
+  claim never uses Book.keep_account except [hindsight.account_for]
+  claim hindsight.account_for.calls.size <= 1
+  claim hindsight.account_for called or identical(book.weights, (old book).weights)
+
   obey(edit book, words_of(line)) catch refusal { paragraph(refusal.message) }
 }
 

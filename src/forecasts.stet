@@ -3,7 +3,7 @@ import ./almanac { cite_omen }
 import ./book { Book, Character, Forecast }
 import ./calendar { Day }
 import ./lore { Topic }
-import ./omens { Omen }
+import ./omens { Luck, Omen }
 import ./prose { Refusal, capitalized, cited, one_of, paragraph }
 
 // She forecasts each day once for each person. After that, she reads out what she wrote.
@@ -16,6 +16,11 @@ pub fn forecast(edit book: Book, person: Character, day: Day) -> Text {
 
   claim if succeeds {
     book.forecast_for(person.name, day) is some(kept) and kept.text == result
+  }
+
+  // Its verdict is the one that a search would have gone by.
+  claim if succeeds {
+    book.forecast_for(person.name, day)?.luck == (old book).luck(person, day)
   }
 
   if book.forecast_for(person.name, day) is some(kept) { return kept.text }
@@ -35,9 +40,15 @@ pub fn check_born(book: Book, person: Character, day: Day) {
 }
 
 fn compose(book: Book, person: Character, day: Day) -> Forecast {
+  // What's written down beside the text is what the text says. Searches go by `luck`, and excuses
+  // go by `heeded`.
+  claim result.luck == book.outlook(person, day).luck()
+  claim result.text.starts_with(headline(book, person, day, result.luck))
+  claim result.heeded == book.outlook(person, day).heeded.map(omen => omen.influence())
+
   outlook = book.outlook(person, day)
   luck = outlook.luck()
-  var text = paragraph("{person.name}, {book.show(day)}: a {luck} day.")
+  var text = headline(book, person, day, luck)
   if outlook.heeded.is_empty() {
     text.add("  The sky has nothing to say. Enjoy the privacy.\n")
   }
@@ -58,6 +69,10 @@ fn compose(book: Book, person: Character, day: Day) -> Forecast {
     heeded: outlook.heeded.map(omen => omen.influence()),
     text,
   }
+}
+
+fn headline(book: Book, person: Character, day: Day, luck: Luck) -> Text {
+  paragraph("{person.name}, {book.show(day)}: a {luck} day.")
 }
 
 // `turn` goes up by one each day, so a lasting omen is put in new words.

@@ -28,6 +28,22 @@ pub fn account_for(edit book: Book, report: Report) -> Text {
         and book.weights.of(blamed) > (old book).weights.of(blamed))
   }
 
+  // What she says is kept, and a report that she refuses changes nothing.
+  claim if succeeds {
+    book.accounts.last() is some(kept)
+      and kept.text == result
+      and kept.name == report.person.name
+      and kept.day == report.day
+  }
+
+  claim if fails { identical(book, old book) }
+  claim succeeds
+    == ((old book).forecast_for(report.person.name, report.day) is not none
+      and report.day <= (old book).today
+      and not (old book).accounts.any(
+        account => account.name == report.person.name and account.day == report.day
+      ))
+
   forecast = open_forecast(book, report)
   culprit = overlooked(book.omens(report.person, report.day), forecast, report, book.weights)
   text = explain(forecast, report, culprit, book.weights)
