@@ -59,6 +59,17 @@ pub type Contact {
 // Every angle from a body of one chart to a body of the other.
 pub fn contacts(chart: [Position], other: [Position]) -> List<Contact> {
   claim every contact in result { chart.has(contact.from) and other.has(contact.to) }
+  claim every from in chart {
+    every to in other {
+      every aspect: Aspect {
+        if is_at_angle(from.degree, aspect, to.degree) {
+          any contact in result {
+            contact.from == from and contact.to == to and contact.angle.aspect == aspect
+          }
+        }
+      }
+    }
+  }
 
   var found = List<Contact>()
   for from in chart {

@@ -72,6 +72,7 @@ pub fn Book.forget(edit self, name: Str) {
 
 pub fn Book.omens(self, person: Character, day: Day) -> List<Omen> {
   claim every omen in result { omen.is_in(@sky.chart(day), @sky.chart(person.birthday)) }
+  claim omens.has_every_omen(result, @sky.chart(day), @sky.chart(person.birthday))
 
   omens.omens(@sky.chart(day), @sky.chart(person.birthday))
 }

@@ -20,6 +20,9 @@ data Options {
 
 Options is cli.Cli { book as "BOOK", seed as "--seed N" }
 
+// Nothing else writes a file, so every save is of what `reopen` or `take_turn` returned.
+claim never uses files except [files.read, open_book, answer]
+
 fn read_book(saved: [u8]) -> Book {
   json.decode_saved<Book>(saved) catch e { fail error.other("the book can't be read: {e}") }
 }
@@ -28,10 +31,7 @@ fn read_book(saved: [u8]) -> Book {
 fn open_book(path: Path, seed: Seed?) -> Book {
   new_book = Book.new(creation.create_sky(seed else Random.below(1_000_000)))
   var opened = copy new_book
-  io.update(path, saved => {
-    opened = if saved is some(bytes) { read_book(bytes) } else { new_book }
-    json.encode(opened).into_bytes()
-  })
+  io.update(path, saved => reopen(saved, new_book, edit opened))
 
   if seed is some(wanted) and wanted != opened.sky.seed {
     fail error.other("that book's sky has seed {opened.sky.seed}, so name a new book for this one")
@@ -40,7 +40,20 @@ fn open_book(path: Path, seed: Seed?) -> Book {
   opened
 }
 
+// Returns the bytes to save in place of these.
+fn reopen(saved: [u8]?, new_book: Book, edit opened: Book) -> List<u8> {
+  claim if succeeds and saved is some(bytes) {
+    json.decode_saved<Book>(result) == json.decode_saved<Book>(bytes)
+  }
+
+  opened = if saved is some(bytes) { read_book(bytes) } else { new_book }
+  json.encode(opened).into_bytes()
+}
+
 fn answer(path: Path, line: [u8]) -> Text {
+  // There's no reply to show unless the book was saved.
+  claim if succeeds { io.update returned _ }
+
   var reply = ""
   io.update(path, saved => {
     take_turn(saved else fail io.error(path, :missing), line, edit reply)
@@ -55,9 +68,23 @@ fn take_turn(saved: [u8], line: [u8], edit reply: Text) -> List<u8> {
     json.decode_saved<Book>(result).follows(json.decode_saved<Book>(saved))
   }
 
+  // The book that's saved is the one that this reply came from.
+  claim if succeeds and consult(json.decode_saved<Book>(saved), line) returns after {
+    reply == after.reply and json.spells(result, after.book)
+  }
+
   var book = read_book(saved)
   reply = commands.respond(edit book, line)
   json.encode(book).into_bytes()
+}
+
+data Consultation { book: Book, reply: Text }
+
+// This is for the claim above, which can't call a function that edits its argument.
+fn consult(book: Book, line: [u8]) -> Consultation {
+  var after = copy book
+  reply = commands.respond(edit after, line)
+  Consultation { book: after, reply }
 }
 
 // A book may have come from someone else, so what's in it mustn't be able to drive the terminal.

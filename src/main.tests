@@ -1,7 +1,8 @@
 // These tests run the real main on a simulated machine.
 import server/scenarios {
-  check_all_or_nothing, check_concurrent, read_file, run_command, write_file,
+  check_all_or_nothing, check_concurrent, main_host, read_file, run_command, write_file,
 }
+import ./helpers { new_book, tell }
 
 fn with_tool(scene: fn()) { scenarios.run(main, autostart: false, scene) }
 
@@ -44,5 +45,39 @@ test "two people who consult her at once lose nothing" with scenarios {
   with_tool(() => {
     _ = run_command("--seed 7", input: "born Mira 974-3-17\n")
     check_concurrent("", "", first_input: "forecast Mira\n", second_input: "born Mira 975-1-1\n")
+  })
+}
+
+test "what can't be saved isn't shown" with scenarios {
+  with_tool(() => {
+    _ = run_command("--seed 7", input: "born Mira 974-3-17\nforecast\n")
+    saved = read_file("horoscopes.json")
+    greeting = run_command("").stdout
+    main_host().edit_disk((edit disk) => disk.free_bytes = 0)
+    line = each("forecast tomorrow", "lucky Mira", "danger Mira", "happened Mira bad")
+    refused = run_command("", input: "{line}\n")
+    expect refused.exit_code == 1 and refused.stdout == greeting
+    expect read_file("horoscopes.json") == saved
+  })
+}
+
+test "a session for each line prints just what one book in memory would reply" with scenarios {
+  lines = """
+    born Mira 974-3-17
+    born Tobin 971-11-2
+    forecast
+    happened Mira bad
+    wedding Mira and Tobin
+    danger Tobin
+    lessons
+    history
+    """
+
+  with_tool(() => {
+    var book = new_book(7)
+    for line in lines.lines() {
+      expect run_command("--seed 7", input: "{line}\n").stdout
+        == "{commands.greeting(book)}\n{tell(edit book, line)}\n"
+    }
   })
 }

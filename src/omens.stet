@@ -23,8 +23,18 @@ pub spec fn Omen.is_in(self, day_chart: [Position], birth_chart: [Position]) -> 
   }
 }
 
+// Nothing in the sky is left out, so when she finds nothing to blame, there is nothing.
+pub spec fn has_every_omen(found: [Omen], day_chart: [Position], birth_chart: [Position]) -> Bool {
+  every contact in contacts(day_chart, birth_chart) { found.has(:transit(contact)) }
+    and every position in day_chart {
+      (not position.is_retrograde or found.has(:retrograde(position)))
+        and (position.constellation.sign != position.body.home or found.has(:at_home(position)))
+    }
+}
+
 pub fn omens(day_chart: [Position], birth_chart: [Position]) -> List<Omen> {
   claim every omen in result { omen.is_in(day_chart, birth_chart) }
+  claim has_every_omen(result, day_chart, birth_chart)
 
   var found = contacts(day_chart, birth_chart).map(contact => Omen.transit(contact))
   for position in day_chart {
