@@ -1,6 +1,7 @@
 import ./citations { check_citations, row_for, typed }
 import ./conditions { Example, example_book, looks_like }
 import ./helpers { tell, unwrapped }
+import ./omens { Luck }
 
 fn when(examples: [Example]) -> Text { "when " + examples.map(each => each.wording).join(", ") }
 
@@ -175,4 +176,22 @@ test "a long list of conditions is met and listed whole, and its last one can de
   wordings = (List.filled_by(30, index => "after {index}-1-1") + ["not in {month}"]).join(", ")
   expect unwrapped(tell(edit book, "{command} when {wordings}")).contains(" {wordings}. ")
   expect not typed(book.advice[1].day).contains("-{month}-")
+}
+
+test "the best day for several people goes by the omens of them all" {
+  book = book_of_six()
+  best = best_day(book, book.characters, []) else panic("any day would do")
+  promise = List.filled_by(
+    360,
+    later => book.characters
+      .map(person => book.outlook(person, 360_001 + later))
+      .sum(outlook => outlook.fair - outlook.ill),
+  )
+  expect promise.find_max_by(each => each) == best - 360_001
+}
+
+test "no day is good, mixed or bad for someone who isn't born yet" {
+  var book = example_book()
+  _ = tell(edit book, "born Pip 1001-1-2")
+  expect tell(edit book, "lucky Mira when {each(Luck.all)} for Pip").starts_with("No day")
 }

@@ -42,3 +42,31 @@ test "the ill omens are squares, oppositions, retrogrades and harsh conjunctions
     expect omen.is_fair() != is_ill
   }
 }
+
+test "a day is good or bad only if one side has more than twice the force" {
+  expect [(5, 2), (4, 2), (2, 4), (2, 5), (1, 0), (0, 1)].map(
+    ((fair, ill)) => Outlook { fair, ill }.luck()
+  ) == [:good, :mixed, :mixed, :bad, :good, :bad]
+}
+
+test "she heeds the three most forceful omens that differ in body and topic" (
+  seed: Int,
+  day: i32,
+  misses: [u8; 8],
+) {
+  sky = create_sky(seed)
+  var left = omens(sky.chart(day), sky.chart(0)), weights = Weights {}
+  for index, omen in left.first_items(8) { weights.misses[omen.influence()] = misses[index] }
+  found = outlook(left, weights)
+  for heeded in found.heeded {
+    expect left.has(heeded) and left.all(omen => weights.force(omen) <= weights.force(heeded))
+    left.retain(
+      omen => omen.topic() != heeded.topic() and omen.influence().body != heeded.influence().body
+    )
+  }
+
+  expect found.heeded.size == 3 or (found.heeded.size < 3 and left.is_empty())
+  expect found.fair == found.heeded.filter(omen => omen.is_fair()).sum(omen => weights.force(omen))
+  expect found.ill
+    == found.heeded.filter(omen => not omen.is_fair()).sum(omen => weights.force(omen))
+}
