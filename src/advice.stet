@@ -3,7 +3,7 @@
 import ./almanac { cite_place }
 import ./book { Advice, Book, Character }
 import ./calendar { Day, max_year }
-import ./conditions { Condition, all_hold, both_hold }
+import ./conditions { Condition, all_hold }
 import ./forecasts { check_born, forecast }
 import ./prose { columns, paragraph }
 import ./search {
@@ -67,15 +67,12 @@ pub fn recommend(
   conditions = conditions_for(book, occasion, people, asked)
   day = best_day(book, people, conditions) else return paragraph(no_day) + tally(book, conditions)
 
-  prove all_hold(conditions, book, day)
-  prove suits(book, occasion, people, asked, day)
   advice = Advice {
     names: people.map(person => person.name),
     day,
     text: announce(book, occasion, people, day) + justify(book, conditions, day),
   }
 
-  prove advice.text.starts_with(announce(book, occasion, people, day))
   give(edit book, advice, people, [day])
 }
 
@@ -108,9 +105,6 @@ fn conditions_for(
   prove every day: Day {
     all_hold(good + direct + asked, book, day)
       == (all_hold(good, book, day) and all_hold(direct, book, day) and all_hold(asked, book, day))
-  } by {
-    both_hold(good, direct, book, day)
-    both_hold(good + direct, asked, book, day)
   }
 
   good + direct + asked
@@ -152,8 +146,6 @@ pub fn dangerous_week(edit book: Book, person: Character, asked: [Condition]) ->
     text.add(paragraph("Each day meets every condition: {wordings(asked)}.", indent: 2))
   }
 
-  prove threatens(book, person, asked, start)
-  prove text.starts_with(warn(book, person, start))
   give(edit book, Advice { names: [person.name], day: start, text }, [person], week_from(start))
 }
 

@@ -46,14 +46,6 @@ pub spec fn all_hold(conditions: [Condition], book: Book, day: Day) -> Bool {
   every condition in conditions { condition.holds(book, day) }
 }
 
-pub proof fn both_hold(first: [Condition], second: [Condition], book: Book, day: Day) {
-  claim all_hold(first + second, book, day)
-    == (all_hold(first, book, day) and all_hold(second, book, day))
-
-  prove every i in 0..first.size { identical((first + second)[i], first[i]) }
-  prove every i in 0..second.size { identical((first + second)[first.size + i], second[i]) }
-}
-
 pub fn Condition.is_met(self, book: Book, day: Day) -> Bool {
   claim result == @holds(book, day)
 

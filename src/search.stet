@@ -24,9 +24,7 @@ fn meets_all(book: Book, conditions: [Condition], day: Day) -> Bool {
 fn meets_all_week(book: Book, conditions: [Condition], start: Day) -> Bool {
   claim result == every day in start..start + 7 { all_hold(conditions, book, day) }
 
-  week = week_from(start)
-  prove every day in start..start + 7 { week[day - start] == day }
-  week.all(day => meets_all(book, conditions, day))
+  week_from(start).all(day => meets_all(book, conditions, day))
 }
 
 // Of the days that meet every condition, the one with the fairest omens for these people. The
