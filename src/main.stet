@@ -20,7 +20,7 @@ data Options {
 
 Options is cli.Cli { book as "BOOK", seed as "--seed N" }
 
-// Nothing else writes a file, so every save is of what `reopen` or `take_turn` returned.
+// Only these two write a file. They save what `reopen` and `take_turn` return.
 claim never uses files except [files.read, open_book, answer]
 
 fn read_book(saved: [u8]) -> Book {
