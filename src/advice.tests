@@ -195,3 +195,17 @@ test "no day is good, mixed or bad for someone who isn't born yet" {
   _ = tell(edit book, "born Pip 1001-1-2")
   expect tell(edit book, "lucky Mira when {each(Luck.all)} for Pip").starts_with("No day")
 }
+
+test "a day that she picked for being good for a guest stays so, whatever she learns" {
+  var book = example_book()
+  _ = tell(edit book, "{each("lucky Mira", "wedding Mira and Tobin")} when good for Pip")
+  _ = tell(edit book, "forecast Tobin\nhappened Tobin bad\nnext\n".repeat(10))
+  expect looks_like(book, book.advice[0].day, "Pip", "good")
+}
+
+test "a week that she picked for sparing a friend still does, whatever she learns" {
+  var book = example_book()
+  _ = tell(edit book, "danger Tobin when not bad for Pip")
+  _ = tell(edit book, "forecast Tobin\nhappened Tobin bad\nnext\n".repeat(10))
+  expect not week_from(book.advice[0].day).any(day => looks_like(book, day, "Pip", "bad"))
+}
