@@ -33,6 +33,12 @@ spec fn suits(
     })
 }
 
+// No lesson can change these people's luck on this day, or whether it meets a condition.
+spec fn is_settled(book: Book, people: [Character], asked: [Condition], day: Day) -> Bool {
+  every person in people { book.is_settled(person, day) }
+    and every condition in asked { condition.fact.is_settled(book, day) }
+}
+
 spec fn has_day(book: Book, occasion: Occasion, people: [Character], asked: [Condition]) -> Bool {
   any day in book.today + 1..=book.today + 360 { suits(book, occasion, people, asked, day) }
 }
@@ -47,11 +53,12 @@ pub fn recommend(
     == ((old book).today >= max_year * 360
       or people.any(person => person.birthday > (old book).today))
 
-  // If any day will do, she names one that does, and keeps what she said.
+  // If any day will do, she names one that does and always will, and keeps what she said.
   claim if succeeds and has_day(old book, occasion, people, asked) {
     any advice in book.advice {
       book.today < advice.day <= book.today + 360
         and suits(old book, occasion, people, asked, advice.day)
+        and is_settled(book, people, asked, advice.day)
         and advice.names == people.map(person => person.name)
         and advice.text.starts_with(announce(old book, occasion, people, advice.day))
         and result.starts_with(advice.text)
@@ -123,11 +130,12 @@ spec fn has_week(book: Book, person: Character, asked: [Condition]) -> Bool {
 pub fn dangerous_week(edit book: Book, person: Character, asked: [Condition]) -> Text {
   claim fails == ((old book).today >= max_year * 360 or person.birthday > (old book).today)
 
-  // If there's such a week, she names one, and keeps what she said.
+  // If there's such a week, she names one that will stay so, and keeps what she said.
   claim if succeeds and has_week(old book, person, asked) {
     any advice in book.advice {
       book.today < advice.day <= book.today + 354
         and threatens(old book, person, asked, advice.day)
+        and every day in advice.day..advice.day + 7 { is_settled(book, [person], asked, day) }
         and advice.names == [person.name]
         and advice.text.starts_with(warn(old book, person, advice.day))
         and result.starts_with(advice.text)

@@ -209,3 +209,23 @@ test "a week that she picked for sparing a friend still does, whatever she learn
   _ = tell(edit book, "forecast Tobin\nhappened Tobin bad\nnext\n".repeat(10))
   expect not week_from(book.advice[0].day).any(day => looks_like(book, day, "Pip", "bad"))
 }
+
+test "whatever she learns or is told afterward, her advice meets all that was asked" (
+  first: Example,
+  second: Example,
+  outcomes: [Luck; 12],
+  birthday: i16,
+) {
+  var book = example_book()
+  (command, length) = each(("wedding Mira and Tobin", 1), ("danger Tobin", 7))
+  _ = tell(edit book, "{command} {when([first, second])}")
+  advice = book.advice.first() else return
+  for outcome in outcomes {
+    _ = tell(edit book, "forecast Mira\nhappened Mira {outcome}\nnext")
+  }
+
+  _ = tell(edit book, "born Pip {typed(birthday)}")
+  for day in advice.day..advice.day + length {
+    expect first.looks_met(book, day) and second.looks_met(book, day)
+  }
+}

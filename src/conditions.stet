@@ -46,6 +46,15 @@ pub spec fn all_hold(conditions: [Condition], book: Book, day: Day) -> Bool {
   every condition in conditions { condition.holds(book, day) }
 }
 
+// No lesson can change whether this holds. Only someone's luck depends on the weights.
+pub spec fn Fact.is_settled(self, book: Book, day: Day) -> Bool {
+  match self {
+    :luck(person, _) => book.is_settled(person, day)
+    :in_month(_) | :after(_) | :before(_) => true
+    :in_sign(_, _) | :retrograde(_) | :phase(_, _) | :angle(_, _, _) => true
+  }
+}
+
 pub fn Condition.is_met(self, book: Book, day: Day) -> Bool {
   claim result == @holds(book, day)
 
