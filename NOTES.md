@@ -12,7 +12,7 @@
 1. A given date always has the same sky.
 2. Every planet or angle that she cites is really there.
 3. A day that she recommends is in the coming year, and meets every condition that I asked for. If
-   there is such a day, she finds one.
+   there is such a day, she finds one. It still meets them, whatever she learns afterward.
 4. A forecast or a recommendation that I've been shown is kept word for word, however she later
    explains it.
 5. What she blames for a miss was in that day's sky, wasn't in her forecast, and points the way
@@ -32,9 +32,8 @@
 - A wedding day is good for both, and the planet of love isn't retrograde.
 - A dangerous week has at least 4 bad days, and each of its days meets the conditions.
 - A recommendation or a warning comes with its daily forecasts, which are kept like any others.
+  Someone who is named only in a condition, as in "good for Pip", gets them too, once they're born.
 - The same recommendation, given twice word for word, is kept once.
-- Someone who is named only in a condition, as in "good for Pip", gets no forecast from the search.
-  So what she learns afterward can change her verdict on that day for them.
 - No day is good, mixed or bad for someone before they're born.
 - A planet's being retrograde and its being at home are two influences with one citation. A forecast
   may heed one, and she may later blame the other in the same words.

@@ -3,7 +3,7 @@
 import ./almanac { cite_place }
 import ./book { Advice, Book, Character }
 import ./calendar { Day, max_year }
-import ./conditions { Condition, all_hold }
+import ./conditions { Condition, all_hold, everyone_concerned }
 import ./forecasts { check_born, forecast }
 import ./prose { columns, paragraph }
 import ./search {
@@ -80,7 +80,7 @@ pub fn recommend(
     text: announce(book, occasion, people, day) + justify(book, conditions, day),
   }
 
-  give(edit book, advice, people, [day])
+  give(edit book, advice, everyone_concerned(people, asked), [day])
 }
 
 fn conditions_for(
@@ -154,7 +154,9 @@ pub fn dangerous_week(edit book: Book, person: Character, asked: [Condition]) ->
     text.add(paragraph("Each day meets every condition: {wordings(asked)}.", indent: 2))
   }
 
-  give(edit book, Advice { names: [person.name], day: start, text }, [person], week_from(start))
+  advice = Advice { names: [person.name], day: start, text }
+  prove every day in start..start + 7 { week_from(start)[day - start] == day }
+  give(edit book, advice, everyone_concerned([person], asked), week_from(start))
 }
 
 fn warn(book: Book, person: Character, start: Day) -> Text {
@@ -189,21 +191,22 @@ fn justify(book: Book, conditions: [Condition], day: Day) -> Text {
   text
 }
 
-// Keeps the advice, and returns its text and then these people's forecasts for these days.
+// Keeps the advice, and returns its text and then these people's forecasts for these days. She
+// stands by a forecast, so no later lesson can undo the advice.
 fn give(edit book: Book, advice: Advice, people: [Character], days: [Day]) -> Text {
   claim book.follows(old book) and book.today == (old book).today
   claim book.advice.has(advice)
-  claim if succeeds { result.starts_with(advice.text) }
-  claim if every person in people {
-    every day in days { person.birthday <= day }
-  } {
-    succeeds
+  claim succeeds and result.starts_with(advice.text)
+  claim every person in people {
+    every day in days { book.is_settled(person, day) }
   }
 
   book.keep_advice(advice)
   var text = copy advice.text
   for person in people {
-    for day in days { text.add("\n" + forecast(edit book, person, day)) }
+    for day in days {
+      if person.birthday <= day { text.add("\n" + forecast(edit book, person, day)) }
+    }
   }
 
   text

@@ -229,3 +229,12 @@ test "whatever she learns or is told afterward, her advice meets all that was as
     expect first.looks_met(book, day) and second.looks_met(book, day)
   }
 }
+
+test "advice comes with one forecast for each person that it asks about, once they're born" {
+  var book = example_book()
+  _ = tell(edit book, "born Ada 1001-1-2")
+  reply =
+    tell(edit book, "lucky Mira when not bad for Pip, good for pip, good for Mira, not bad for Ada")
+  expect book.forecasts.map(kept => kept.name) == ["Mira", "Pip"]
+  expect reply == [book.advice[0].text, book.forecasts[0].text, book.forecasts[1].text].join("\n")
+}

@@ -83,6 +83,21 @@ pub fn Fact.bodies(self) -> List<Body> {
   }
 }
 
+// These people, and then any others whose luck a condition asks about.
+pub fn everyone_concerned(people: [Character], conditions: [Condition]) -> List<Character> {
+  claim every person in people { result.has(person) }
+  claim every condition in conditions {
+    if condition.fact is :luck(person, _) { result.has(person) }
+  }
+
+  var concerned: List<Character> = copy people
+  for condition in conditions {
+    if condition.fact is :luck(person, _) { concerned.push_unique(person) }
+  }
+
+  concerned
+}
+
 // Splits "NAMES [when CONDITIONS]".
 pub fn split_conditions(book: Book, words: [Str]) -> ([Str], List<Condition>) {
   at = words.find_where(word => word.equals_no_case_ascii("when")) else return (words, [])
