@@ -141,3 +141,11 @@ test "what she blames is named as she cites it, and the lessons add up what she 
     expect rows.any(row => row.ends_with(kind))
   }
 }
+
+test "she doesn't say that she overlooked a retrograde planet's home, if her forecast gave it" {
+  var book = new_book(7)
+  line = "(Ulmoth at 338° is retrograde in the Glass Crown, its home)"
+  expect tell(edit book, "born Mira 974-3-17\ntoday 1003-6-26\nforecast").contains(line)
+  excuse = tell(edit book, "happened Mira good health")
+  expect excuse.contains("I overlooked") and not excuse.contains(line)
+}
