@@ -75,12 +75,15 @@ fn open_forecast(book: Book, report: Report) -> Forecast {
   forecast
 }
 
+// She didn't go by it, the user can't find it in her forecast, and it points the way things went.
 spec fn excuses_miss(omen: Omen, forecast: Forecast, outcome: Luck) -> Bool {
-  not forecast.heeded.has(omen.influence()) and match (forecast.luck, outcome) {
-    (:bad, :mixed) | (:bad, :good) | (:mixed, :good) => omen.is_fair()
-    (:good, :mixed) | (:good, :bad) | (:mixed, :bad) => not omen.is_fair()
-    else => false
-  }
+  not forecast.heeded.has(omen.influence())
+    and not forecast.text.contains(cite_omen(omen))
+    and match (forecast.luck, outcome) {
+      (:bad, :mixed) | (:bad, :good) | (:mixed, :good) => omen.is_fair()
+      (:good, :mixed) | (:good, :bad) | (:mixed, :bad) => not omen.is_fair()
+      else => false
+    }
 }
 
 // Finds an omen that the forecast left out, and that points the way that the day turned out. She

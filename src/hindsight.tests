@@ -1,3 +1,4 @@
+import ./citations { typed }
 import ./helpers { new_book, tell, unwrapped }
 
 // Under this sky, she foretells Mira a mixed day.
@@ -122,11 +123,7 @@ test "what she blames is named as she cites it, and the lessons add up what she 
     expect unwrapped(excuse)
       .contains(" {name}. I am raising the weight from {weight} to {weight + 1}.")
 
-    // The forecast may cite a planet for being at home, and overlook that it's retrograde.
-    expect forecast.lines()
-      .filter(line => not (line.contains("retrograde") and line.contains("its home")))
-      .flat_map(readings)
-      .all(((cited_name, _)) => cited_name != name)
+    expect forecast.lines().flat_map(readings).all(((cited_name, _)) => cited_name != name)
   }
 
   rows = tell(edit book, "lessons").lines()[1..].map(unwrapped)
@@ -148,4 +145,24 @@ test "she doesn't say that she overlooked a retrograde planet's home, if her for
   expect tell(edit book, "born Mira 974-3-17\ntoday 1003-6-26\nforecast").contains(line)
   excuse = tell(edit book, "happened Mira good health")
   expect excuse.contains("I overlooked") and not excuse.contains(line)
+}
+
+test "whichever omen she goes by, what she blames can't be read in her forecast" (
+  seed: Int,
+  day: i32,
+) {
+  var fresh = new_book(seed)
+  _ = tell(edit fresh, "today {typed(day)}\nborn Mira {typed(Int(day) - 9000)}")
+  for omen in fresh.omens(fresh.characters[0], day) {
+    // With this much weight, it's the first that she heeds.
+    var book = copy fresh
+    for _ in 0..9 {
+      book.keep_account(Account { name: "", day, blamed: omen.influence(), text: "" })
+    }
+
+    cited = tell(edit book, "forecast Mira").lines().flat_map(readings)
+    outcome = if omen.is_fair() { "bad" } else { "good" }
+    excuse = tell(edit book, "happened Mira {outcome} {omen.topic()}")
+    expect not excuse.lines().flat_map(readings).any(reading => cited.has(reading))
+  }
 }
