@@ -35,8 +35,8 @@
   Someone who is named only in a condition, as in "good for Pip", gets them too, once they're born.
 - The same recommendation, given twice word for word, is kept once.
 - No day is good, mixed or bad for someone before they're born.
-- A planet's being retrograde and its being at home are two influences with one citation. A forecast
-  may heed one, and she may later blame the other in the same words.
+- A planet's being retrograde and its being at home are two influences with one citation. If a
+  forecast has that citation, she blames neither for its miss.
 - A condition that she can't read refuses the whole search.
 - She accounts only for a day that she forecast and that has come, and only once.
 - She makes no forecast for a day before a birthday, and no search for someone who isn't born yet.

@@ -102,6 +102,8 @@ fn overlooked(omens: [Omen], forecast: Forecast, report: Report, weights: Weight
   went_better = Int(report.outcome) > Int(forecast.luck)
   omens
     .filter(omen => omen.is_fair() == went_better and not forecast.heeded.has(omen.influence()))
+    // A planet that's retrograde and at home is cited for both, though she heeds only one.
+    .filter(omen => not forecast.text.contains(cite_omen(omen)))
     .max_by(omen => (report.topic == omen.topic(), weights.force(omen)))
 }
 
