@@ -5,6 +5,14 @@
   forecast, she takes the credit and changes no weight.
 - **What if nothing that she overlooked fits?** She may cite only what is really there. So on the
   rare day with no such influence, she admits it and changes no weight.
+- **Is a second angle of the same kind something that she overlooked?** Today it isn't, since she
+  weighs kinds, such as "Morune's squares". So she can say that nothing she left out accounts for a
+  miss, though another of Morune's squares was there. Try `--seed 12`, `born Mira 974-3-17`,
+  `today 1000-1-14`, `forecast` and `happened Mira bad`. She could blame that square instead, and
+  so raise a kind that she had already gone by.
+- **May a condition name someone who isn't born yet?** Today it may. "Not bad for Pip" is then met
+  on any day before Pip's birthday, and Pip gets no forecast. If that birthday is later corrected to
+  an earlier one, the recommended day may turn out bad for Pip. She could refuse the search instead.
 - **Whose calendar?** The spec gives none. Every world has 12 months of 30 days, with its own names
   for them.
 
