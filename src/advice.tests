@@ -238,3 +238,32 @@ test "advice comes with one forecast for each person that it asks about, once th
   expect book.forecasts.map(kept => kept.name) == ["Mira", "Pip"]
   expect reply == [book.advice[0].text, book.forecasts[0].text, book.forecasts[1].text].join("\n")
 }
+
+test "she won't pick a day by the luck of a guest whose birthday was mistyped as a future one" {
+  var book = example_book()
+  _ = tell(edit book, "born Pip 1001-5-5")
+  before = copy book
+  search = "wedding Mira and Tobin when not bad for Pip"
+  expect tell(edit book, search) == """
+    Pip isn't born until 5 Bloomwake 1001. To set the date in your story, say
+    today and a date.
+
+    """
+  expect book == before
+
+  reply = tell(edit book, "born Pip 991-5-5\n{search}")
+  expect reply.starts_with("The best wedding day for Mira and Tobin is 4 Rusttide 1000.\n")
+  expect reply.contains("\nPip, 4 Rusttide 1000: a mixed day.\n")
+}
+
+test "a guest who is born tomorrow stops a search today, and not tomorrow" {
+  var book = example_book()
+  _ = tell(edit book, "born Pip tomorrow\nborn Ada 1000-1-3")
+  expect tell(edit book, "lucky Mira when good for Pip")
+    .starts_with("Pip isn't born until 2 Frostwane 1000.")
+  expect tell(edit book, "danger Mira when not good for Ada, not mixed for Pip")
+    .starts_with("Ada isn't born until 3 Frostwane 1000.")
+  expect tell(edit book, "history") == "I have no such forecasts in my book yet.\n"
+  expect tell(edit book, "next\nlucky Mira when good for Pip")
+    .starts_with("The best day for Mira is 29 Frostwane 1000.\n")
+}
