@@ -33,7 +33,8 @@ spec fn suits(
     })
 }
 
-// No lesson can change these people's luck on this day, or whether it meets a condition.
+// Nothing that she's told can change these people's luck on this day, or whether it meets a
+// condition.
 spec fn is_settled(book: Book, people: [Character], asked: [Condition], day: Day) -> Bool {
   every person in people { book.is_settled(person, day) }
     and every condition in asked { condition.fact.is_settled(book, day) }

@@ -267,3 +267,20 @@ test "a guest who is born tomorrow stops a search today, and not tomorrow" {
   expect tell(edit book, "next\nlucky Mira when good for Pip")
     .starts_with("The best day for Mira is 29 Frostwane 1000.\n")
 }
+
+test "whenever a guest was said to be born, no correction afterward can undo her advice" {
+  var book = example_book()
+  (command, length) = each(("wedding Mira and Tobin", 1), ("lucky Mira", 1), ("danger Tobin", 7))
+  (prefix, is_wanted) = each(("", true), ("not ", false))
+  luck = each(Luck.all)
+  _ = tell(edit book, "born Pip {typed(book.today + each(-3000, 0, 1, 180, 361))}")
+  _ = tell(edit book, "{command} when {prefix}{luck} for Pip")
+  advice = book.advice.first() else return
+  for age in 0..3000 by 100 {
+    var later = copy book
+    _ = tell(edit later, "born Pip {typed(book.today - age)}")
+    for day in advice.day..advice.day + length {
+      expect looks_like(later, day, "Pip", luck.name) == is_wanted
+    }
+  }
+}

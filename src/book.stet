@@ -108,16 +108,19 @@ pub fn Book.keep_account(edit self, take account: Account) {
   @accounts.push(account)
 }
 
-// No lesson can change this person's luck on this day.
+// Nothing that she's told can change this person's luck on this day. That takes a forecast, since
+// until then a lesson or a corrected birthday could.
 pub spec fn Book.is_settled(self, person: Character, day: Day) -> Bool {
-  @forecast_for(person.name, day) is not none or day < person.birthday
+  @forecast_for(person.name, day) is not none
 }
 
 // She stands by a forecast that she has given, whatever she has learned since. Nobody has any luck
 // before they're born.
 pub fn Book.luck(self, person: Character, day: Day) -> Luck? {
-  // Once it's settled, the weights don't come into it.
-  claim if @is_settled(person, day) { result == @forecast_for(person.name, day)?.luck }
+  // In either case, the weights don't come into it.
+  claim if @is_settled(person, day) or day < person.birthday {
+    result == @forecast_for(person.name, day)?.luck
+  }
 
   if @forecast_for(person.name, day) is some(kept) { return kept.luck }
   if day < person.birthday { none } else { @outlook(person, day).luck() }

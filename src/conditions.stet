@@ -46,7 +46,8 @@ pub spec fn all_hold(conditions: [Condition], book: Book, day: Day) -> Bool {
   every condition in conditions { condition.holds(book, day) }
 }
 
-// No lesson can change whether this holds. Only someone's luck depends on the weights.
+// Nothing that she's told can change whether this holds. Only someone's luck depends on the weights
+// or a birthday.
 pub spec fn Fact.is_settled(self, book: Book, day: Day) -> Bool {
   match self {
     :luck(person, _) => book.is_settled(person, day)
