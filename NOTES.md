@@ -10,9 +10,6 @@
   miss, though another of Morune's squares was there. Try `--seed 12`, `born Mira 974-3-17`,
   `today 1000-1-14`, `forecast` and `happened Mira bad`. She could blame that square instead, and
   so raise a kind that she had already gone by.
-- **May a condition name someone who isn't born yet?** Today it may. "Not bad for Pip" is then met
-  on any day before Pip's birthday, and Pip gets no forecast. If that birthday is later corrected to
-  an earlier one, the recommended day may turn out bad for Pip. She could refuse the search instead.
 - **Whose calendar?** The spec gives none. Every world has 12 months of 30 days, with its own names
   for them.
 
@@ -20,7 +17,8 @@
 1. A given date always has the same sky.
 2. Every planet or angle that she cites is really there.
 3. A day that she recommends is in the coming year, and meets every condition that I asked for. If
-   there is such a day, she finds one. It still meets them, whatever she learns afterward.
+   there is such a day, she finds one. A day or a week that she has named goes on meeting every
+   condition, whatever I tell her afterward.
 4. A forecast or a recommendation that I've been shown is kept word for word, however she later
    explains it.
 5. What she blames for a miss was in that day's sky, wasn't in her forecast, and points the way
@@ -40,14 +38,16 @@
 - A wedding day is good for both, and the planet of love isn't retrograde.
 - A dangerous week has at least 4 bad days, and each of its days meets the conditions.
 - A recommendation or a warning comes with its daily forecasts, which are kept like any others.
-  Someone who is named only in a condition, as in "good for Pip", gets them too, once they're born.
+  Someone who is named only in a condition, as in "good for Pip", gets them too.
 - The same recommendation, given twice word for word, is kept once.
-- No day is good, mixed or bad for someone before they're born.
 - A planet's being retrograde and its being at home are two influences with one citation. If a
   forecast has that citation, she blames neither for its miss.
 - A condition that she can't read refuses the whole search.
 - She accounts only for a day that she forecast and that has come, and only once.
-- She makes no forecast for a day before a birthday, and no search for someone who isn't born yet.
+- She makes no forecast for a day before a birthday.
+- She refuses a search that names anyone born after today, even in a condition with "not". She names
+  the first such person on the line, and writes nothing down. Advice that's already in a book stays
+  as written.
 - A birthday can be corrected, or a character forgotten, until her first forecast for them.
 - Names ignore letter case. A name can't end in a date, or hold a comma, a colon, "and" or "when".
 - Years run from -999,999,999 to 999,999,999, with a year 0.

@@ -40,6 +40,13 @@ spec fn is_settled(book: Book, people: [Character], asked: [Condition], day: Day
     and every condition in asked { condition.fact.is_settled(book, day) }
 }
 
+// Someone who is named, before "when" or in a condition, is born after today.
+spec fn names_unborn(book: Book, people: [Character], asked: [Condition]) -> Bool {
+  any person in people { person.birthday > book.today } or any condition in asked {
+    condition.fact is :luck(person, _) and person.birthday > book.today
+  }
+}
+
 spec fn has_day(book: Book, occasion: Occasion, people: [Character], asked: [Condition]) -> Bool {
   any day in book.today + 1..=book.today + 360 { suits(book, occasion, people, asked, day) }
 }
@@ -50,9 +57,8 @@ pub fn recommend(
   people: [Character],
   asked: [Condition],
 ) -> Text {
-  claim fails
-    == ((old book).today >= max_year * 360
-      or people.any(person => person.birthday > (old book).today))
+  claim fails == ((old book).today >= max_year * 360 or names_unborn(old book, people, asked))
+  claim if fails { identical(book, old book) }
 
   // If any day will do, she names one that does and always will, and keeps what she said.
   claim if succeeds and has_day(old book, occasion, people, asked) {
@@ -71,7 +77,8 @@ pub fn recommend(
     identical(book, old book) and result.starts_with(paragraph(no_day))
   }
 
-  for person in people { check_born(book, person, book.today) }
+  concerned = everyone_concerned(people, asked)
+  for person in concerned { check_born(book, person, book.today) }
   conditions = conditions_for(book, occasion, people, asked)
   day = best_day(book, people, conditions) else return paragraph(no_day) + tally(book, conditions)
 
@@ -81,7 +88,7 @@ pub fn recommend(
     text: announce(book, occasion, people, day) + justify(book, conditions, day),
   }
 
-  give(edit book, advice, everyone_concerned(people, asked), [day])
+  give(edit book, advice, concerned, [day])
 }
 
 fn conditions_for(
@@ -129,7 +136,8 @@ spec fn has_week(book: Book, person: Character, asked: [Condition]) -> Bool {
 }
 
 pub fn dangerous_week(edit book: Book, person: Character, asked: [Condition]) -> Text {
-  claim fails == ((old book).today >= max_year * 360 or person.birthday > (old book).today)
+  claim fails == ((old book).today >= max_year * 360 or names_unborn(old book, [person], asked))
+  claim if fails { identical(book, old book) }
 
   // If there's such a week, she names one that will stay so, and keeps what she said.
   claim if succeeds and has_week(old book, person, asked) {
@@ -148,7 +156,8 @@ pub fn dangerous_week(edit book: Book, person: Character, asked: [Condition]) ->
     identical(book, old book) and result.starts_with(no_week(person, asked))
   }
 
-  check_born(book, person, book.today)
+  concerned = everyone_concerned([person], asked)
+  for each in concerned { check_born(book, each, book.today) }
   start = worst_week(book, person, asked) else return no_week(person, asked) + tally(book, asked)
   var text = warn(book, person, start)
   if not asked.is_empty() {
@@ -157,7 +166,7 @@ pub fn dangerous_week(edit book: Book, person: Character, asked: [Condition]) ->
 
   advice = Advice { names: [person.name], day: start, text }
   prove every day in start..start + 7 { week_from(start)[day - start] == day }
-  give(edit book, advice, everyone_concerned([person], asked), week_from(start))
+  give(edit book, advice, concerned, week_from(start))
 }
 
 fn warn(book: Book, person: Character, start: Day) -> Text {
@@ -195,6 +204,10 @@ fn justify(book: Book, conditions: [Condition], day: Day) -> Text {
 // Keeps the advice, and returns its text and then these people's forecasts for these days. She
 // stands by a forecast, so no later lesson can undo the advice.
 fn give(edit book: Book, advice: Advice, people: [Character], days: [Day]) -> Text {
+  proved require every person in people {
+    every day in days { person.birthday <= day }
+  }
+
   claim book.follows(old book) and book.today == (old book).today
   claim book.advice.has(advice)
   claim succeeds and result.starts_with(advice.text)
@@ -205,9 +218,7 @@ fn give(edit book: Book, advice: Advice, people: [Character], days: [Day]) -> Te
   book.keep_advice(advice)
   var text = copy advice.text
   for person in people {
-    for day in days {
-      if person.birthday <= day { text.add("\n" + forecast(edit book, person, day)) }
-    }
+    for day in days { text.add("\n" + forecast(edit book, person, day)) }
   }
 
   text

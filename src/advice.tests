@@ -193,7 +193,8 @@ test "the best day for several people goes by the omens of them all" {
 test "no day is good, mixed or bad for someone who isn't born yet" {
   var book = example_book()
   _ = tell(edit book, "born Pip 1001-1-2")
-  expect tell(edit book, "lucky Mira when {each(Luck.all)} for Pip").starts_with("No day")
+  expect book.luck(book.characters[2], book.today + 360) is none
+  expect tell(edit book, "lucky Mira when {each(Luck.all)} for Pip").starts_with("Pip isn't born")
 }
 
 test "a day that she picked for being good for a guest stays so, whatever she learns" {
@@ -230,13 +231,13 @@ test "whatever she learns or is told afterward, her advice meets all that was as
   }
 }
 
-test "advice comes with one forecast for each person that it asks about, once they're born" {
+test "advice comes with one forecast for each person that it asks about" {
   var book = example_book()
-  _ = tell(edit book, "born Ada 1001-1-2")
+  _ = tell(edit book, "born Ada today")
   reply =
     tell(edit book, "lucky Mira when not bad for Pip, good for pip, good for Mira, not bad for Ada")
-  expect book.forecasts.map(kept => kept.name) == ["Mira", "Pip"]
-  expect reply == [book.advice[0].text, book.forecasts[0].text, book.forecasts[1].text].join("\n")
+  expect book.forecasts.map(kept => kept.name) == ["Mira", "Pip", "Ada"]
+  expect reply == book.advice[0].text + book.forecasts.map(kept => "\n{kept.text}").join("")
 }
 
 test "she won't pick a day by the luck of a guest whose birthday was mistyped as a future one" {
@@ -283,4 +284,21 @@ test "whenever a guest was said to be born, no correction afterward can undo her
       expect looks_like(later, day, "Pip", luck.name) == is_wanted
     }
   }
+}
+
+test "of several who aren't born yet, she names the first on the line, as if asked about them" {
+  var book = example_book()
+  _ = tell(edit book, "born Pip 1000-1-2\nborn Ada 1000-1-3")
+  before = copy book
+  (line, first) = each(
+    ("lucky Mira when good for Tobin, good for Ada, bad for Pip", "Ada"),
+    ("lucky Mira when in 3, not mixed for Pip and good for Ada", "Pip"),
+    ("lucky Mira when sun retrograde, not bad for Pip", "Pip"),
+    ("wedding Mira and Ada when good for Pip", "Ada"),
+    ("danger Ada when good for Pip", "Ada"),
+    ("danger Mira when not bad for Ada, not bad for Pip", "Ada"),
+  )
+
+  expect tell(edit book, line) == tell(edit book, "lucky {first}")
+  expect book == before
 }

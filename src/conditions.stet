@@ -91,6 +91,11 @@ pub fn everyone_concerned(people: [Character], conditions: [Condition]) -> List<
     if condition.fact is :luck(person, _) { result.has(person) }
   }
 
+  claim every person in result {
+    people.has(person)
+      or any condition in conditions { condition.fact is :luck(named, _) and named == person }
+  }
+
   var concerned: List<Character> = copy people
   for condition in conditions {
     if condition.fact is :luck(person, _) { concerned.push_unique(person) }
