@@ -166,3 +166,34 @@ test "whichever omen she goes by, what she blames can't be read in her forecast"
     expect not excuse.lines().flat_map(readings).any(reading => cited.has(reading))
   }
 }
+
+test "she blames a square that she left out, though she went by another from the same planet" {
+  var book = new_book(12)
+  forecast = tell(edit book, "born Mira 974-3-17\ntoday 1000-1-14\nforecast")
+  expect forecast.contains("(Morune at 13° is square birth Kesai at 103°)")
+  expect tell(edit book, "happened Mira bad") == """
+    I foretold Mira a mixed day, and it was bad.
+      In a sense, this confirms the method. I overlooked this, which threatened
+      matters of love:
+        (Morune at 13° is square birth Falai at 100°)
+      I had never thought much of Morune's squares. I am raising the weight from 1
+      to 2. The forecast stays as I wrote it.
+
+    """
+  expect tell(edit book, "lessons").lines()[1..] == ["  2  Morune's squares"]
+  expect tell(edit book, "forecast") == forecast
+}
+
+test "an omen isn't cited just because someone is named after it" {
+  var book = new_book(12)
+  square = "Morune at 13° is square birth Falai at 100°"
+  _ = tell(edit book, "born ({square}) 974-3-17\ntoday 1000-1-14\nforecast")
+  expect tell(edit book, "happened ({square}) bad").contains("matters of love:\n    ({square})\n")
+}
+
+test "a kind that she didn't go by comes first, even if it's off the topic that was named" {
+  var book = new_book(7)
+  _ = tell(edit book, "born Mira 974-3-17\ntoday 1000-4-30\nforecast")
+  expect tell(edit book, "happened Mira bad battle")
+    .contains("matters of travel:\n    (Haliel at 144° is square birth Druara at 58°)\n")
+}
