@@ -4,7 +4,7 @@ import ./book { Book, Character, Forecast }
 import ./calendar { Day }
 import ./lore { Topic }
 import ./omens { Luck, Omen }
-import ./prose { Refusal, capitalized, cited, one_of, paragraph }
+import ./prose { Refusal, capitalized, citation_line, cited, one_of, paragraph }
 
 // She forecasts each day once for each person. After that, she reads out what she wrote.
 pub fn forecast(edit book: Book, person: Character, day: Day) -> Text {
@@ -45,6 +45,11 @@ fn compose(book: Book, person: Character, day: Day) -> Forecast {
   claim result.luck == book.outlook(person, day).luck()
   claim result.text.starts_with(headline(book, person, day, result.luck))
   claim result.heeded == book.outlook(person, day).heeded.map(omen => omen.influence())
+
+  // Each omen that she went by is cited, so she can't say later that she overlooked it.
+  claim every omen in book.outlook(person, day).heeded {
+    result.text.contains(citation_line(cite_omen(omen)))
+  }
 
   outlook = book.outlook(person, day)
   luck = outlook.luck()

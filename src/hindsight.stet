@@ -4,7 +4,7 @@ import ./book { Account, Book, Character, Forecast }
 import ./calendar { Day }
 import ./lore { Topic }
 import ./omens { Influence, Luck, Omen, Weights }
-import ./prose { Refusal, cited, columns, one_of, paragraph }
+import ./prose { Refusal, citation_line, cited, columns, one_of, paragraph }
 
 // What the user says happened. `story` may be empty.
 pub data Report { person: Character, day: Day, outcome: Luck, topic: Topic?, story: Text }
@@ -26,6 +26,18 @@ pub fn account_for(edit book: Book, report: Report) -> Text {
         .all(omen => not excuses_miss(omen, missed, report.outcome))
       or (book.accounts.last()?.blamed is some(blamed)
         and book.weights.of(blamed) > (old book).weights.of(blamed))
+  }
+
+  // A kind of omen that she went by is a last resort.
+  claim if (old book).forecast_for(report.person.name, report.day) is some(missed) {
+    every influence in missed.heeded {
+      book.weights.of(influence) == (old book).weights.of(influence)
+        or only_heeded_kinds_fit(
+          (old book).omens(report.person, report.day),
+          missed,
+          report.outcome,
+        )
+    }
   }
 
   // What she says is kept, and a report that she refuses changes nothing.
@@ -75,15 +87,19 @@ fn open_forecast(book: Book, report: Report) -> Forecast {
   forecast
 }
 
-// She didn't go by it, the user can't find it in her forecast, and it points the way things went.
+// Her forecast doesn't cite it, and it points the way things went.
 spec fn excuses_miss(omen: Omen, forecast: Forecast, outcome: Luck) -> Bool {
-  not forecast.heeded.has(omen.influence())
-    and not forecast.text.contains(cite_omen(omen))
-    and match (forecast.luck, outcome) {
-      (:bad, :mixed) | (:bad, :good) | (:mixed, :good) => omen.is_fair()
-      (:good, :mixed) | (:good, :bad) | (:mixed, :bad) => not omen.is_fair()
-      else => false
-    }
+  not forecast.text.contains(citation_line(cite_omen(omen))) and match (forecast.luck, outcome) {
+    (:bad, :mixed) | (:bad, :good) | (:mixed, :good) => omen.is_fair()
+    (:good, :mixed) | (:good, :bad) | (:mixed, :bad) => not omen.is_fair()
+    else => false
+  }
+}
+
+spec fn only_heeded_kinds_fit(omens: [Omen], forecast: Forecast, outcome: Luck) -> Bool {
+  every omen in omens {
+    if excuses_miss(omen, forecast, outcome) { forecast.heeded.has(omen.influence()) }
+  }
 }
 
 // Finds an omen that the forecast left out, and that points the way that the day turned out. She
@@ -95,6 +111,10 @@ fn overlooked(omens: [Omen], forecast: Forecast, report: Report, weights: Weight
 
   claim if result is none {
     every omen in omens { not excuses_miss(omen, forecast, report.outcome) }
+  }
+
+  claim if result is some(omen) and forecast.heeded.has(omen.influence()) {
+    only_heeded_kinds_fit(omens, forecast, report.outcome)
   }
 
   if report.outcome == forecast.luck { return none }

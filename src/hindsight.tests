@@ -1,4 +1,4 @@
-import ./citations { typed }
+import ./citations { is_angle, typed }
 import ./helpers { new_book, tell, unwrapped }
 
 // Under this sky, she foretells Mira a mixed day.
@@ -196,4 +196,72 @@ test "a kind that she didn't go by comes first, even if it's off the topic that 
   _ = tell(edit book, "born Mira 974-3-17\ntoday 1000-4-30\nforecast")
   expect tell(edit book, "happened Mira bad battle")
     .contains("matters of travel:\n    (Haliel at 144° is square birth Druara at 58°)\n")
+}
+
+// The name and degree of each body in the table that `sky` prints, and the rest of its row.
+fn printed_sky(edit book: Book, date: Str) -> List<(Text, Int, Text)> {
+  tell(edit book, "sky {date}").lines()[1..].map(row => {
+    (head, some(rest)) = row.cut_text("°") else panic("can't read {row}")
+    [name, .., degree] = head.words().list() else panic("can't read {row}")
+    ("{name}", degree.to_int() else panic("can't read {row}"), "{rest}")
+  })
+}
+
+// How the citation of each fair or each ill omen begins, going by the tables that she prints.
+fn printed_omens(edit book: Book, birthday: Str, are_fair: Bool) -> List<Text> {
+  birth_chart = printed_sky(edit book, birthday)
+  var found = List<Text>()
+  for index, (name, degree, rest) in printed_sky(edit book, "today") {
+    if rest.contains(if are_fair { "at home" } else { "retrograde" }) {
+      found.push(
+        "({name} at {degree}° is {if rest.contains("retrograde") { "retrograde " } else { "" }}in "
+      )
+    }
+
+    var aspects: List<Str> = if are_fair { ["sextile", "trine"] } else { ["square", "opposite"] }
+    if book.sky.bodies[index].figure.is_harsh != are_fair { aspects.push("conjunct") }
+    for (other, to, _) in birth_chart {
+      for aspect in aspects.filter(aspect => is_angle(degree, aspect, to)) {
+        found.push("({name} at {degree}° is {aspect} birth {other} at {to}°)")
+      }
+    }
+  }
+
+  found
+}
+
+test "she admits a miss just when her forecast cites all in the printed sky that would explain it" {
+  var fresh = new_book(each(2, 7, 12, 20))
+  _ = tell(edit fresh, "born Mira 974-3-17")
+  (outcome, went_better) = each(("good", true), ("bad", false))
+  for _ in 0..360 {
+    _ = tell(edit fresh, "next")
+    var book = copy fresh
+    forecast = tell(edit book, "forecast")
+    if forecast.contains(": a {outcome} day.") { continue }
+
+    left_out =
+      printed_omens(edit book, "974-3-17", went_better).filter(omen => not forecast.contains(omen))
+    excuse = tell(edit book, "happened Mira {outcome}")
+    expect unwrapped(excuse).ends_with("I was wrong.") == left_out.is_empty()
+    expect left_out.is_empty() or left_out.any(omen => excuse.contains(omen))
+  }
+}
+
+test "among last resorts, she goes by the topic that was named and then by force" (
+  seed: Int,
+  day: i32,
+  topic: Topic?,
+) {
+  var book = new_book(seed)
+  _ = tell(edit book, "born Mira {typed(Int(day) - 9000)}")
+  report = Report { person: book.characters[0], day, outcome: each(:good, :bad), topic, story: "" }
+  omens = book.omens(report.person, day)
+  every_kind = omens.map(omen => omen.influence())
+  forecast = Forecast { name: "Mira", day, luck: :mixed, heeded: every_kind, text: "" }
+
+  var fitting = omens.filter(omen => omen.is_fair() == (report.outcome == :good))
+  if fitting.any(omen => topic == omen.topic()) { fitting.retain(omen => topic == omen.topic()) }
+  expect overlooked(omens, forecast, report, book.weights)
+    == fitting.max_by(omen => book.weights.force(omen))
 }

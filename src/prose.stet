@@ -16,8 +16,10 @@ pub fn paragraph(text: Str, indent: Size = 0) -> Text {
 
 // Something that she says, with what she sees in the sky on a line below it.
 pub fn cited(saying: Str, citation: Str) -> Text {
-  paragraph(saying, indent: 2) + "    ({citation})\n"
+  paragraph(saying, indent: 2) + citation_line(citation)
 }
+
+pub fn citation_line(citation: Str) -> Text { "    ({citation})\n" }
 
 // Picks one of the lines, and the next one for the next `turn`.
 pub fn one_of(lines: Str, turn: Int) -> Text {
