@@ -5,11 +5,6 @@
   forecast, she takes the credit and changes no weight.
 - **What if nothing that she overlooked fits?** She may cite only what is really there. So on the
   rare day with no such influence, she admits it and changes no weight.
-- **Is a second angle of the same kind something that she overlooked?** Today it isn't, since she
-  weighs kinds, such as "Morune's squares". So she can say that nothing she left out accounts for a
-  miss, though another of Morune's squares was there. Try `--seed 12`, `born Mira 974-3-17`,
-  `today 1000-1-14`, `forecast` and `happened Mira bad`. She could blame that square instead, and
-  so raise a kind that she had already gone by.
 - **Whose calendar?** The spec gives none. Every world has 12 months of 30 days, with its own names
   for them.
 
@@ -23,6 +18,8 @@
    explains it.
 5. What she blames for a miss was in that day's sky, wasn't in her forecast, and points the way
    that things went. From then on it weighs more, and nothing else has changed weight.
+6. She says that nothing she left out accounts for a miss only when that's true: her forecast cites
+   every omen that points the way that things went.
 
 ## Other rules that a user would notice
 - An angle counts within 5° of exact, between the whole degrees that she prints.
@@ -40,6 +37,8 @@
 - A recommendation or a warning comes with its daily forecasts, which are kept like any others.
   Someone who is named only in a condition, as in "good for Pip", gets them too.
 - The same recommendation, given twice word for word, is kept once.
+- For a miss, she blames an omen of a kind that she didn't go by. Only if none fits does she blame an
+  uncited angle of a kind that she did. In either case, she picks by the topic named and then by force.
 - A planet's being retrograde and its being at home are two influences with one citation. If a
   forecast has that citation, she blames neither for its miss.
 - A condition that she can't read refuses the whole search.

@@ -103,7 +103,7 @@ spec fn only_heeded_kinds_fit(omens: [Omen], forecast: Forecast, outcome: Luck) 
 }
 
 // Finds an omen that the forecast left out, and that points the way that the day turned out. She
-// prefers one on the report's topic, and then the most forceful.
+// prefers a kind that she didn't go by, then one on the report's topic, and then the most forceful.
 fn overlooked(omens: [Omen], forecast: Forecast, report: Report, weights: Weights) -> Omen? {
   claim if result is some(omen) {
     omens.has(omen) and excuses_miss(omen, forecast, report.outcome)
@@ -120,11 +120,16 @@ fn overlooked(omens: [Omen], forecast: Forecast, report: Report, weights: Weight
   if report.outcome == forecast.luck { return none }
 
   went_better = Int(report.outcome) > Int(forecast.luck)
-  omens
-    .filter(omen => omen.is_fair() == went_better and not forecast.heeded.has(omen.influence()))
-    // A planet that's retrograde and at home is cited for both, though she heeds only one.
-    .filter(omen => not forecast.text.contains(cite_omen(omen)))
-    .max_by(omen => (report.topic == omen.topic(), weights.force(omen)))
+
+  // A planet that's retrograde and at home is cited for both, though she heeds only one.
+  fitting = omens.filter(
+    omen => omen.is_fair() == went_better
+      and not forecast.text.contains(citation_line(cite_omen(omen)))
+  )
+
+  unheeded = fitting.filter(omen => not forecast.heeded.has(omen.influence()))
+  suspects = if unheeded.is_empty() { fitting } else { unheeded }
+  suspects.max_by(omen => (report.topic == omen.topic(), weights.force(omen)))
 }
 
 const boasts = """

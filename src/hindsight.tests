@@ -160,10 +160,10 @@ test "whichever omen she goes by, what she blames can't be read in her forecast"
       book.keep_account(Account { name: "", day, blamed: omen.influence(), text: "" })
     }
 
-    cited = tell(edit book, "forecast Mira").lines().flat_map(readings)
+    forecast = tell(edit book, "forecast Mira")
     outcome = if omen.is_fair() { "bad" } else { "good" }
     excuse = tell(edit book, "happened Mira {outcome} {omen.topic()}")
-    expect not excuse.lines().flat_map(readings).any(reading => cited.has(reading))
+    expect not excuse.lines().any(line => line.starts_with("    (") and forecast.contains(line))
   }
 }
 
