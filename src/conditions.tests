@@ -1,5 +1,6 @@
 import ./citations { is_angle, row_for, typed }
 import ./helpers { new_book, tell }
+import ./lore { Figure }
 
 fn read(book: Book, text: Str) -> List<Condition> { parse_all(book, text.words().list()) }
 
@@ -143,6 +144,60 @@ test "each body, constellation, angle, month and person is read as the one that 
   }
 }
 
+// Each shape of condition that takes a body, with BODY in its place.
+fn shapes_for(book: Book, body: Body) -> List<Text> {
+  var shapes: List<Text> = [
+    "BODY direct",
+    "not BODY retrograde",
+    "BODY is not at home",
+    "BODY in the {book.sky.constellations[0].name}",
+    "BODY trine sun",
+    "moon is not square BODY",
+    "BODY conjunct BODY",
+  ]
+
+  if body.is_moon() { shapes.extend(Phase.all.map(phase => "BODY {phase}")) }
+  shapes
+}
+
+test "each title that she prints means what that body's name does, in any condition" {
+  var figures = Set<Figure>()
+  for seed in 0..20 {
+    book = new_book(seed)
+    for body in book.sky.bodies {
+      figures.add(body.figure)
+      before_degree = row_for(book, body.name, 0).cut_text("°").0.words().list()
+      title = before_degree[1..before_degree.size - 1].join(" ")
+      bare = title.trim_prefix("the ")
+      for shape in shapes_for(book, body) {
+        by_name = read(book, shape.replace("BODY", body.name))[0]
+        for spelling in [title, bare, title.upper_ascii(), bare.lower_ascii()] {
+          wording = shape.replace("BODY", spelling)
+          expect read(book, wording) == [Condition { ..by_name, wording }]
+        }
+      }
+    }
+  }
+
+  expect figures.size == Figure.all.size
+}
+
+test "a title that no body in this sky has is never taken for another's" (seed: Int) {
+  book = new_book(seed)
+  for figure in Figure.all {
+    if book.sky.bodies.any(body => body.figure == figure) { continue }
+    for shape in shapes_for(book, book.sky.bodies[1]) {
+      expect read(book, shape.replace("BODY", figure.title)) fails Refusal { .. }
+    }
+  }
+}
+
+test "the moon is the great one, even under a sky that has two" {
+  book = new_book(1)
+  expect read(book, "the moon full, Moon opposite sun").map(each => each.fact.bodies()[0].figure)
+    == [:moon, :moon]
+}
+
 test "a condition that she can't read is never skipped" {
   bad = each(
     "not",
@@ -158,6 +213,14 @@ test "a condition that she can't read is never skipped" {
     "fine for Pip",
     "good for Pip and Mira",
     "moon near sun",
+    "great moon",
+    "great full",
+    "tax direct",
+    "collector direct",
+    "miser direct",
+    "sun trine",
+    "sun trine great",
+    "sun trine great moon tonight",
   )
   expect read(example_book(), "in 3, {bad}") fails Refusal { .. }
 }
