@@ -41,7 +41,10 @@
   uncited angle of a kind that she did. In either case, she picks by the topic named and then by force.
 - A planet's being retrograde and its being at home are two influences with one citation. If a
   forecast has that citation, she blames neither for its miss.
-- A condition that she can't read refuses the whole search.
+- A condition can name a body by the title that `sky` prints, with or without "the", in any letter
+  case. "moon" alone is the great moon. She lists each condition as it was typed.
+- A condition that she can't read, such as one with a title that this sky lacks, refuses the whole
+  search.
 - She accounts only for a day that she forecast and that has come, and only once.
 - She makes no forecast for a day before a birthday.
 - She refuses a search that names anyone born after today, even in a condition with "not". She names

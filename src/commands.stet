@@ -43,6 +43,7 @@ const help = """
     BODY in CONSTELLATION, BODY direct|retrograde|at home,
     MOON new|waxing|full|waning,
     BODY conjunct|sextile|square|trine|opposite BODY
+  A BODY or MOON is its name or its title, as in the great moon.
   A TOPIC is love, wealth, travel, battle, health or secrets.
   A DATE is year-month-day, as in 974-3-17, or as she writes it, or yesterday,
   today or tomorrow. Say quit to leave. Everything is saved as you go.

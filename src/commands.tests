@@ -28,6 +28,11 @@ test "a line that she refuses changes nothing" {
   expect book == new_book()
 }
 
+test "help says that a title will do" {
+  var book = new_book()
+  expect tell(edit book, "help").contains("its name or its title")
+}
+
 test "any bytes get a reply" (line: List<u8>) {
   var book = new_book()
   expect respond(edit book, line) != "" or unicode.trim(line.utf8_lossy()) == ""

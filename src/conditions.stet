@@ -145,26 +145,39 @@ fn parse_fact(book: Book, words: [Str]) -> (Fact, Bool)? {
 }
 
 fn parse_sky_fact(sky: Sky, words: [Str]) -> (Fact, Bool)? {
-  body = try find_body(sky, try words.first())
-  is_wanted = words.get(1) != "not"
-  rest = if is_wanted { words[1..] } else { words[2..] }
+  (body, predicate) = try split_body(sky, words)
+  is_wanted = predicate.first() != "not"
+  rest = if is_wanted { predicate } else { predicate[1..] }
   match rest {
     ["direct"] => (:retrograde(body), not is_wanted)
     ["retrograde"] => (:retrograde(body), is_wanted)
     ["at", "home"] => (:in_sign(body, body.home), is_wanted)
     ["in", ..] => (:in_sign(body, try find_sign(sky, rest[1..].join(" "))), is_wanted)
     [phase] if body.is_moon() => (:phase(body, try Phase.from_name(phase)), is_wanted)
-    [aspect, other] =>
-      (:angle(body, try Aspect.from_name(aspect), try find_body(sky, other)), is_wanted)
+    [aspect, ..] =>
+      (:angle(body, try Aspect.from_name(aspect), try find_body(sky, rest[1..])), is_wanted)
     else => none
   }
 }
 
-// "sun" and "moon" work in any sky.
-fn find_body(sky: Sky, word: Str) -> Body? {
+// Splits off the body that the words begin with. A title may take two of them.
+fn split_body(sky: Sky, words: [Str]) -> (Body, [Str])? {
+  for length in [2, 1] {
+    if length <= words.size and find_body(sky, words[..length]) is some(body) {
+      return (body, words[length..])
+    }
+  }
+
+  none
+}
+
+// Takes a name, or a title without its "the". "sun" and "moon" work in any sky.
+fn find_body(sky: Sky, words: [Str]) -> Body? {
+  name = words.join(" ")
   sky.bodies.first_where(
-    body => body.name.equals_no_case_ascii(word)
-      or (body.figure is :sun | :moon and body.figure.name == word)
+    body => body.name.equals_no_case_ascii(name)
+      or body.figure.title.trim_prefix("the ").equals_no_case_ascii(name)
+      or (body.figure is :sun | :moon and body.figure.name == name)
   )
 }
 
