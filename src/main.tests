@@ -81,3 +81,12 @@ test "a session for each line prints just what one book in memory would reply" w
     }
   })
 }
+
+test "quit ends the session, even with more on the line" with scenarios {
+  with_tool(() => {
+    line = each("Quit now", "quit\u{a0}")
+    left = run_command("--seed 7", input: "today\n{line}\ntoday\n")
+    expect left.exit_code == 0
+    expect left.stdout == "{commands.greeting(new_book(7))}\nToday is 1 Frostwane 1000.\n\n"
+  })
+}
