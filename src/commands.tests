@@ -38,6 +38,20 @@ test "any bytes get a reply" (line: List<u8>) {
   expect respond(edit book, line) != "" or unicode.trim(line.utf8_lossy()) == ""
 }
 
+test "a line is a farewell just when the word that she would obey is quit or exit" (
+  tail: List<u8>,
+) {
+  word = each("quit", "EXIT", "qUiT", "quite", "exit,", "born quit")
+  space = each("", " ", "\t", "\u{a0}", "\u{3000}")
+  ending = each("", "now", "\u{1b}")
+  for line in [concat([space, word, space, ending]), concat([word, space, tail])] {
+    var book = new_book()
+    reply = respond(edit book, line).lower_ascii()
+    expect is_farewell(line)
+      == ["quit", "exit"].any(verb => reply.starts_with("i don't know the word \"{verb}\". "))
+  }
+}
+
 test "a character can be entered, corrected and forgotten, in any letter case" {
   var book = new_book()
   _ = tell(edit book, "born Élin  of the Fens 974-3-17\nborn Tobin 2 Frostwane -40")
