@@ -57,8 +57,10 @@ pub fn greeting(book: Book) -> Text {
   )
 }
 
+// A line that she can't read isn't one, so `respond` gets to say what's wrong with it.
 pub fn is_farewell(line: [u8]) -> Bool {
-  ["quit", "exit"].any(word => line.trim().equals_no_case_ascii(word))
+  words = words_of(line) catch _ { return false }
+  words.first() is some(verb) and verb.lower_ascii() is "quit" | "exit"
 }
 
 pub fn respond(edit book: Book, line: [u8]) -> Text {
