@@ -20,6 +20,8 @@
    that things went. From then on it weighs more, and nothing else has changed weight.
 6. She says that nothing she left out accounts for a miss only when that's true: her forecast cites
    every omen that points the way that things went.
+7. Once she has made a forecast for someone, no command changes their name or birthday, or removes
+   them.
 
 ## Other rules that a user would notice
 - An angle counts within 5° of exact, between the whole degrees that she prints.

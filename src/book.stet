@@ -31,12 +31,26 @@ pub type Book {
 
 pub Book is Json { is_saved = true }
 
-// The sky is the same, and all that she had said is still there, word for word and in its place.
+// The sky is the same, all that she had said is still there, word for word and in its place, and so
+// is everyone that she has made a forecast for.
 pub spec fn Book.follows(self, earlier: Book) -> Bool {
   @sky == earlier.sky
     and begins_with(@forecasts, earlier.forecasts)
     and begins_with(@accounts, earlier.accounts)
     and begins_with(@advice, earlier.advice)
+    and @keeps_ink(earlier)
+}
+
+// Everyone who has a forecast is still there, and no newcomer has taken their name.
+spec fn Book.keeps_ink(self, earlier: Book) -> Bool {
+  every person in earlier.characters {
+    if any forecast in @forecasts { forecast.name == person.name } {
+      @characters.has(person) and every other in @characters {
+        earlier.characters.has(other)
+          or unicode.name_key(other.name) != unicode.name_key(person.name)
+      }
+    }
+  }
 }
 
 spec fn begins_with<T: Exact + Equal>(items: [T], start: [T]) -> Bool {
@@ -54,19 +68,26 @@ pub fn Book.character(self, name: Str) -> Character? {
 
 // Replaces anyone who has this name.
 pub fn Book.enter(edit self, take character: Character) {
+  claim @keeps_ink(old self)
+
   @forget(character.name)
   @characters.push(character)
 }
 
 // Her forecasts cite a birth chart, so once there is one, that birthday has to stay.
 pub fn Book.forget(edit self, name: Str) {
-  if @character(name) is some(person) and @forecasts.any(forecast => forecast.name == person.name) {
-    fail Refusal {
-      message: "I have made forecasts for {person.name}, so that name and birthday are in ink.",
+  claim @keeps_ink(old self)
+
+  key = unicode.name_key(name)
+  for person in @characters {
+    if unicode.name_key(person.name) != key { continue }
+    if @forecasts.any(forecast => forecast.name == person.name) {
+      fail Refusal {
+        message: "I have made forecasts for {person.name}, so that name and birthday are in ink.",
+      }
     }
   }
 
-  key = unicode.name_key(name)
   @characters.retain(character => unicode.name_key(character.name) != key)
 }
 

@@ -1,4 +1,4 @@
-import ./helpers { tell }
+import ./helpers { new_book, tell }
 
 // A book that an earlier version saved, and what that version replied to each line after a "> ". On
 // those dates, each body is at home, each planet is retrograde and both moons show every phase.
@@ -14,4 +14,13 @@ test "an old book has the skies, the history and the lessons that it always had"
     (line, reply) = exchange.cut('\n')
     expect tell(edit book, line) == reply
   }
+}
+
+test "someone with a forecast stays, even if the file was edited to give them a namesake" {
+  var book = new_book()
+  _ = tell(edit book, "born Myra 970-1-1\nborn Mira 974-3-17\nforecast Mira")
+  book = json.decode_saved<Book>(json.encode(book).replace("Myra", "MIRA"))
+  before = copy book
+  expect tell(edit book, each("forget Mira", "born Mira 975-1-1")).contains("in ink")
+  expect book == before
 }

@@ -92,6 +92,40 @@ test "a birthday stays once she has made a forecast from it" {
   expect book == before
 }
 
+test "the second person in a forecast for everyone is in ink too" {
+  var book = new_book(7)
+  all = tell(edit book, "born Mira 974-3-17\nborn Tobin 971-11-2\nforecast")
+  expect tell(edit book, each("born Tobin 972-1-1", "forget Tobin"))
+    == "I have made forecasts for Tobin, so that name and birthday are in ink.\n"
+  expect tell(edit book, "history Tobin") == all.cut_text("\n\n").1
+}
+
+test "just those who have been shown a forecast are in ink, however they came by it" {
+  var book = new_book(7)
+  _ = tell(edit book, "born Mira 974-3-17\nborn Élin 971-11-2\nborn Pip 990-5-5")
+  shown = tell(edit book, "forecast Pip 995-1-1") + tell(
+    edit book,
+    each(
+      "forecast",
+      "forecast Élin tomorrow",
+      "forecast Mira 980-1-1",
+      "wedding Mira and Élin",
+      "lucky Mira when not bad for Élin",
+      "danger Élin",
+    ),
+  )
+
+  _ = tell(edit book, each("today", "next 400", "today 900-1-1", "happened Pip 995-1-1 bad"))
+  for name in ["Mira", "Élin", "Pip"] {
+    has_forecast = shown.lines().any(line => line.starts_with("{name}, "))
+    for line in ["forget {name}", "born {name} 950-1-1", "born {unicode.lower(name)} 950-1-1"] {
+      var after = copy book
+      expect tell(edit after, line).contains("in ink") == has_forecast
+      expect (after == book) == has_forecast
+    }
+  }
+}
+
 // A saved book holds its orbits, but not the arithmetic. If this fails, old books' skies have
 // moved.
 test "the sky of a known date is as it always was" {
