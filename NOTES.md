@@ -1,12 +1,7 @@
 # Notes
 
 ## Open questions about the spec
-- **What if she was right?** The spec has her account for her *misses*. So when a day went as she
-  forecast, she takes the credit and changes no weight.
-- **What if nothing that she overlooked fits?** She may cite only what is really there. So on the
-  rare day with no such influence, she admits it and changes no weight.
-- **Whose calendar?** The spec gives none. Every world has 12 months of 30 days, with its own names
-  for them.
+None.
 
 ## Rules that must always hold
 1. A given date always has the same sky.
@@ -24,6 +19,7 @@
    them.
 
 ## Other rules that a user would notice
+- In every world, a year has 12 months of 30 days. Each world has its own names for them.
 - An angle counts within 5° of exact, between the whole degrees that she prints.
 - A moon is new within 15° of the sun, and full from 165° to 195° ahead of it. It's waxing from 16°
   to 164° ahead, and waning from 196° to 344°. These too are the whole degrees that she prints.
@@ -39,8 +35,11 @@
 - A recommendation or a warning comes with its daily forecasts, which are kept like any others.
   Someone who is named only in a condition, as in "good for Pip", gets them too.
 - The same recommendation, given twice word for word, is kept once.
-- For a miss, she blames an omen of a kind that she didn't go by. Only if none fits does she blame an
-  uncited angle of a kind that she did. In either case, she picks by the topic named and then by force.
+- When a day went as she forecast, she takes the credit and changes no weight.
+- For a miss, she blames an omen of a kind that she didn't go by. Only if none fits does she blame
+  an uncited angle of a kind that she did. Either way, she picks by the topic named and then by
+  force.
+- When nothing that she overlooked fits, she admits the miss and changes no weight.
 - A planet's being retrograde and its being at home are two influences with one citation. If a
   forecast has that citation, she blames neither for its miss.
 - A condition can name a body by the title that `sky` prints, with or without "the", in any letter
