@@ -17,6 +17,10 @@ None.
    every omen that points the way that things went.
 7. Once she has made a forecast for someone, no command changes their name or birthday, or removes
    them.
+8. Every verdict and mark in the table of a `best` or `worst` stretch agrees with the forecast that
+   she gives for that person and day, whenever I ask for it and whatever she has learned.
+9. If any stretch in the coming year meets every condition, she names one, and it goes on meeting
+   them. When she names it, no stretch that meets them scores higher, or for `worst`, lower.
 
 ## Other rules that a user would notice
 - In every world, a year has 12 months of 30 days. Each world has its own names for them.
@@ -32,8 +36,21 @@ None.
 - The coming year is the 360 days after today. A week is any 7 days in a row.
 - A wedding day is good for both, and the planet of love isn't retrograde.
 - A dangerous week has at least 4 bad days, and each of its days meets the conditions.
+- A stretch is 1 to 30 days in a row, wholly in the coming year. For each person named and each day,
+  a good forecast scores 1 and a bad one -1. Its line on the topic adds 2 if that line's omen is
+  fair, and takes away 2 if it's ill. A forecast already made counts as she wrote it, even in an
+  older book. The earliest stretch wins a tie.
+- A condition holds on every day of a stretch, or just on the first if it begins with "starting".
+  `starting DATE` fixes the first day. Only `best` and `worst` can read "starting". She can't read
+  "not starting ..." or "starting not DATE".
+- When no stretch fits, she writes nothing down, and counts the days of the coming year that meet
+  each condition, whether or not it begins with "starting".
+- `best` and `worst` refuse a line whose words up to "for" are wrong, before anything else in it.
+  Otherwise they refuse what `lucky` does, in its words.
 - A recommendation or a warning comes with its daily forecasts, which are kept like any others.
-  Someone who is named only in a condition, as in "good for Pip", gets them too.
+  Someone who is named only in a condition, as in "good for Pip", gets them too, for every day. A
+  stretch's forecasts are kept without being printed, and only the party is scored and shown.
+- A stretch is in each party member's history, at its first day.
 - The same recommendation, given twice word for word, is kept once.
 - When a day went as she forecast, she takes the credit and changes no weight.
 - For a miss, she blames an omen of a kind that she didn't go by. Only if none fits does she blame
