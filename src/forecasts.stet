@@ -30,6 +30,31 @@ pub fn forecast(edit book: Book, person: Character, day: Day) -> Text {
   written.text
 }
 
+// What a forecast's line on some topic holds, if it has one.
+pub type Mark = fair | ill | no_line
+
+// What a forecast says of the day, and of one topic.
+pub data Prospect { luck: Luck, mark: Mark }
+
+// Goes by the forecast that she has kept, or else by the one that she would make now.
+pub fn prospect(book: Book, person: Character, day: Day, topic: Topic) -> Prospect {
+  written = book.forecast_for(person.name, day) else compose(book, person, day)
+  read_prospect(written, book.omens(person, day), topic)
+}
+
+// A forecast doesn't record its omens, and her weights may have changed since, so this finds them
+// again among the day's. It takes both tests: one influence may be behind several angles, and a
+// planet that's retrograde and at home has one citation for both.
+fn read_prospect(written: Forecast, omens: [Omen], topic: Topic) -> Prospect {
+  omen = omens.first_where(
+    omen => omen.topic() == topic
+      and written.heeded.has(omen.influence())
+      and written.text.contains(citation_line(cite_omen(omen)))
+  ) else return Prospect { luck: written.luck, mark: :no_line }
+
+  Prospect { luck: written.luck, mark: if omen.is_fair() { :fair } else { :ill } }
+}
+
 pub fn check_born(book: Book, person: Character, day: Day) {
   if day < person.birthday {
     fail Refusal {
