@@ -1,14 +1,15 @@
-// Recommends days and warns of weeks. She backs each with its daily forecasts, and keeps it all, so
-// that she can be held to it later.
+// Recommends days, warns of weeks and plans stretches. She backs each with its daily forecasts, and
+// keeps it all, so that she can be held to it later.
 import ./almanac { cite_place }
 import ./book { Advice, Book, Character }
 import ./calendar { Day, max_year }
 import ./conditions { Condition, all_hold, everyone_concerned }
-import ./forecasts { check_born, forecast }
+import ./forecasts { Prospect, check_born, forecast, prospect }
 import ./prose { columns, paragraph }
 import ./search {
   bad_days, bad_days_in_dangerous_week, best_day, coming_year, week_from, worst_week,
 }
+import ./stretches { Quest, Stretch, find_stretch }
 
 const no_day = "No day in the coming year meets every condition, and I won't pretend that one does."
 
@@ -199,6 +200,60 @@ fn justify(book: Book, conditions: [Condition], day: Day) -> Text {
   }
 
   text
+}
+
+pub fn plan(edit book: Book, quest: Quest, party: [Character], asked: [Condition]) -> Text {
+  concerned = everyone_concerned(party, asked)
+  for person in concerned { check_born(book, person, book.today) }
+  stretch =
+    find_stretch(book, quest, party, asked) else return no_stretch(quest) + tally(book, asked)
+
+  advice = Advice {
+    names: party.map(person => person.name),
+    day: stretch.start,
+    text: present(book, quest, party, asked, stretch),
+  }
+
+  // The forecasts are kept, but there are too many to print.
+  _ = give(edit book, advice, concerned, quest.days_from(stretch.start))
+  advice.text
+}
+
+fn present(
+  book: Book,
+  quest: Quest,
+  party: [Character],
+  asked: [Condition],
+  stretch: Stretch,
+) -> Text {
+  names = party.map(person => person.name)
+  heading: List<Text> = ["Day"]
+  rows = quest.days_from(stretch.start).map(
+    day => [book.show(day)] + party.map(person => cell(prospect(book, person, day, quest.topic)))
+  )
+
+  proviso = if asked.is_empty() { "" } else { ", and meets every condition: {wordings(asked)}" }
+  paragraph(
+    "The {quest.aim} time for {names.join(" and ")} to begin {quest.length.with_noun("day")} of "
+      + "{quest.topic} is {book.show(stretch.start)}."
+  )
+    + paragraph("It scores {stretch.score}{proviso}.", indent: 2)
+    + columns([heading + names] + rows)
+    + paragraph("A + promises well for {quest.topic}, and a - warns of it.", indent: 2)
+}
+
+fn cell(seen: Prospect) -> Text {
+  match seen.mark {
+    :fair => "{seen.luck} +"
+    :ill => "{seen.luck} -"
+    :no_line => "{seen.luck}"
+  }
+}
+
+fn no_stretch(quest: Quest) -> Text {
+  paragraph(
+    "No stretch of {quest.length.with_noun("day")} in the coming year meets every condition."
+  )
 }
 
 // Keeps the advice, and returns its text and then these people's forecasts for these days. She

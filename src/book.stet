@@ -14,7 +14,7 @@ pub data Forecast { name: Text, day: Day, luck: Luck, heeded: List<Influence>, t
 // What she said on hearing how a day went. It's kept apart from the forecast, which it can't touch.
 pub data Account { name: Text, day: Day, blamed: Influence?, text: Text }
 
-// A day that she recommended, or the start of a week that she warned of.
+// A day that she recommended, or the start of a week or a stretch that she named.
 pub data Advice { names: List<Text>, day: Day, text: Text }
 
 // The whole sky is saved, and not just its seed, so that a change to how skies are made can't move

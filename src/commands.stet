@@ -8,7 +8,7 @@ import ./conditions { split_conditions }
 import ./forecasts
 import ./hindsight
 import ./parsing {
-  character, characters, couple, date_or_today, new_name, report, split_date, words_of,
+  character, characters, couple, date_or_today, new_name, report, split_date, split_quest, words_of,
 }
 import ./prose { Refusal, columns, paragraph }
 import ./temperament
@@ -33,6 +33,10 @@ const help = """
                               the best day that's good for them all
     danger NAME [when CONDITIONS]
                               the most dangerous week
+    best N days of TOPIC for NAME [and NAME]... [when CONDITIONS]
+                              the best 1 to 30 days in a row for a party
+    worst N days of TOPIC for NAME [and NAME]... [when CONDITIONS]
+                              the worst such stretch
   The past
     happened NAME [DATE] good|mixed|bad [TOPIC] [: STORY]
                               tell her how a day that she forecast really went
@@ -116,6 +120,11 @@ fn obey(edit book: Book, words: [Str]) -> Text {
     "danger" => {
       (name, asked) = split_conditions(book, rest)
       advice.dangerous_week(edit book, character(book, name), asked)
+    }
+    "best" | "worst" => {
+      (quest, after_for) = split_quest(words)
+      (names, asked) = split_conditions(book, after_for)
+      advice.plan(edit book, quest, characters(book, names), asked)
     }
     "happened" => hindsight.account_for(edit book, report(book, rest))
     "history" if rest.is_empty() => hindsight.history(book, book.characters)

@@ -33,6 +33,11 @@ test "help says that a title will do" {
   expect tell(edit book, "help").contains("its name or its title")
 }
 
+test "help lists the searches for a stretch" {
+  var book = new_book()
+  expect tell(edit book, "help").contains("\n  {each("best", "worst")} N days of TOPIC for NAME ")
+}
+
 test "any bytes get a reply" (line: List<u8>) {
   var book = new_book()
   expect respond(edit book, line) != "" or unicode.trim(line.utf8_lossy()) == ""

@@ -6,6 +6,7 @@ import ./hindsight { Report }
 import ./lore { Topic }
 import ./omens { Luck }
 import ./prose { Refusal }
+import ./stretches { Aim, Length, Quest, max_length }
 
 pub fn words_of(line: [u8]) -> List<Str> {
   text = line.utf8() else fail Refusal { message: "I can only read UTF-8." }
@@ -81,6 +82,26 @@ pub fn couple(book: Book, words: [Str]) -> (Character, Character) {
     else fail Refusal { message: "That takes two, as in: Mira and Tobin." }
 
   (one, other)
+}
+
+// Splits off the "best 5 days of travel for" that the words begin with.
+pub fn split_quest(words: [Str]) -> (Quest, [Str]) {
+  opening = words.first_items(6)
+  quest = parse_quest(opening.join(" ").lower_ascii().words().list()) else fail Refusal {
+    message: "Give 1 to {max_length} days and a topic, as in: best 5 days of travel for Mira and "
+      + "Tobin",
+  }
+
+  (quest, words[opening.size..])
+}
+
+fn parse_quest(words: [Str]) -> Quest? {
+  [aim, length, "day" | "days", "of", topic, "for"] = words else return none
+  Quest {
+    aim: try Aim.from_name(aim),
+    length: try Length.of(try length.to_int()),
+    topic: try Topic.from_name(topic),
+  }
 }
 
 // Reads "NAME [DATE] OUTCOME [TOPIC] [: STORY]". It works from the right, since a name may be long.
