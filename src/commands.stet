@@ -47,6 +47,8 @@ const help = """
     BODY in CONSTELLATION, BODY direct|retrograde|at home,
     MOON new|waxing|full|waning,
     BODY conjunct|sextile|square|trine|opposite BODY
+  For best and worst, a condition holds on every day. Put starting before one
+  to ask it only of the first day, or say starting DATE to fix that day.
   A BODY or MOON is its name or its title, as in the great moon.
   A TOPIC is love, wealth, travel, battle, health or secrets.
   A DATE is year-month-day, as in 974-3-17, or as she writes it, or yesterday,
@@ -123,7 +125,7 @@ fn obey(edit book: Book, words: [Str]) -> Text {
     }
     "best" | "worst" => {
       (quest, after_for) = split_quest(words)
-      (names, asked) = split_conditions(book, after_for)
+      (names, asked) = split_conditions(book, after_for, allows_starting: true)
       advice.plan(edit book, quest, characters(book, names), asked)
     }
     "happened" => hindsight.account_for(edit book, report(book, rest))

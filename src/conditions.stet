@@ -10,6 +10,7 @@ import ./sky { Body, Phase, Sky, is_in_phase }
 
 pub type Fact =
   | in_month(Month)
+  | on(Day)
   | after(Day)
   | before(Day)
   | in_sign(Body, Sign)
@@ -18,13 +19,15 @@ pub type Fact =
   | angle(Body, Aspect, Body)
   | luck(Character, Luck)
 
-// The fact has to be true if it's wanted, and false if it isn't.
-pub data Condition { fact: Fact, is_wanted: Bool = true, wording: Text }
+// The fact has to be true if it's wanted, and false if it isn't. One that's for the start binds
+// only the first day of a stretch.
+pub data Condition { fact: Fact, is_wanted: Bool = true, is_for_start: Bool = false, wording: Text }
 
 // What each fact means. It's worded apart from the code below, which is checked against it.
 spec fn Fact.holds(self, book: Book, day: Day) -> Bool {
   match self {
     :in_month(month) => (month - 1) * 30 <= day.floor_mod(360) < month * 30
+    :on(date) => date == day
     :after(limit) => limit < day
     :before(limit) => day < limit
     :in_sign(body, sign) => book.sky.constellation_at(body.orbit.degree(day)).sign == sign
@@ -51,7 +54,7 @@ pub spec fn all_hold(conditions: [Condition], book: Book, day: Day) -> Bool {
 pub spec fn Fact.is_settled(self, book: Book, day: Day) -> Bool {
   match self {
     :luck(person, _) => book.is_settled(person, day)
-    :in_month(_) | :after(_) | :before(_) => true
+    :in_month(_) | :on(_) | :after(_) | :before(_) => true
     :in_sign(_, _) | :retrograde(_) | :phase(_, _) | :angle(_, _, _) => true
   }
 }
@@ -65,6 +68,7 @@ pub fn Condition.is_met(self, book: Book, day: Day) -> Bool {
 fn Fact.is_true(self, book: Book, day: Day) -> Bool {
   match self {
     :in_month(month) => date_of(day).month == month
+    :on(date) => day == date
     :after(limit) => day > limit
     :before(limit) => day < limit
     :in_sign(body, sign) => book.sky.position(body, day).constellation.sign == sign
@@ -80,7 +84,7 @@ pub fn Fact.bodies(self) -> List<Body> {
   match self {
     :in_sign(body, _) | :retrograde(body) | :phase(body, _) => [body]
     :angle(one, _, other) => [one, other]
-    :in_month(_) | :after(_) | :before(_) | :luck(_, _) => []
+    :in_month(_) | :on(_) | :after(_) | :before(_) | :luck(_, _) => []
   }
 }
 
@@ -104,33 +108,43 @@ pub fn everyone_concerned(people: [Character], conditions: [Condition]) -> List<
   concerned
 }
 
-// Splits "NAMES [when CONDITIONS]".
-pub fn split_conditions(book: Book, words: [Str]) -> ([Str], List<Condition>) {
+// Splits "NAMES [when CONDITIONS]". Only a search for a stretch allows "starting".
+pub fn split_conditions(
+  book: Book,
+  words: [Str],
+  allows_starting: Bool = false,
+) -> ([Str], List<Condition>) {
   at = words.find_where(word => word.equals_no_case_ascii("when")) else return (words, [])
-  (words[..at], parse_all(book, words[at + 1..]))
+  (words[..at], parse_all(book, words[at + 1..], allows_starting))
 }
 
 // Reads conditions that are joined by commas or "and". One that she can't read refuses them all,
 // since skipping it could recommend a day that breaks it.
-fn parse_all(book: Book, words: [Str]) -> List<Condition> {
+fn parse_all(book: Book, words: [Str], allows_starting: Bool) -> List<Condition> {
   spaced = words.join(" ").replace(",", " , ")
   spaced.words()
     .list()
     .split_where(word => word.lower_ascii() is "," | "and")
     .filter(clause => not clause.is_empty())
-    .map(clause => parse(book, clause.join(" ")))
+    .map(clause => parse(book, clause.join(" "), allows_starting))
 }
 
-fn parse(book: Book, wording: Str) -> Condition {
+fn parse(book: Book, wording: Str, allows_starting: Bool) -> Condition {
   lower = wording.lower_ascii()
   words = lower.words().list()
-  is_negated = words[0] == "not"
-  (fact, is_wanted) = parse_fact(book, if is_negated { words[1..] } else { words })
+  is_for_start = allows_starting and words[0] == "starting"
+  rest = if is_for_start { words[1..] } else { words }
+  if is_for_start and book.sky.calendar.parse(rest, book.today) is some(day) {
+    return Condition { fact: :on(day), is_for_start, wording }
+  }
+
+  is_negated = rest.first() == "not"
+  (fact, is_wanted) = parse_fact(book, if is_negated { rest[1..] } else { rest })
     else fail Refusal {
       message: "I can't read the condition \"{wording}\". Say help for those I can.",
     }
 
-  Condition { fact, is_wanted: is_wanted != is_negated, wording }
+  Condition { fact, is_wanted: is_wanted != is_negated, is_for_start, wording }
 }
 
 // Returns a fact, and whether it's wanted.

@@ -2,7 +2,9 @@ import ./citations { is_angle, row_for, typed }
 import ./helpers { new_book, tell }
 import ./lore { Figure }
 
-fn read(book: Book, text: Str) -> List<Condition> { parse_all(book, text.words().list()) }
+fn read(book: Book, text: Str, allows_starting: Bool = false) -> List<Condition> {
+  parse_all(book, text.words().list(), allows_starting)
+}
 
 fn degree_in(row: Str) -> Int {
   row.cut_text("°").0.cut_last(' ').1?.to_int() else panic("there's no degree in {row}")
@@ -223,4 +225,36 @@ test "a condition that she can't read is never skipped" {
     "sun trine great moon tonight",
   )
   expect read(example_book(), "in 3, {bad}") fails Refusal { .. }
+}
+
+test "starting marks just its own condition, and leaves its meaning alone" {
+  book = example_book()
+  example = each(Example.all)
+  plain = read(book, example.wording)[0]
+  wording = "{each("starting", "STARTING")} {example.wording}"
+  expect read(book, "{wording}, {example.wording}", allows_starting: true)
+    == [Condition { ..plain, is_for_start: true, wording }, plain]
+  expect read(book, wording) fails Refusal { .. }
+}
+
+test "starting takes a date in any of its forms" {
+  wording = "starting {each("tomorrow", "Tomorrow", "1000-1-2", "2 Frostwane 1000")}"
+  expect read(example_book(), wording, allows_starting: true)
+    == [Condition { fact: :on(360_001), is_for_start: true, wording }]
+  expect read(example_book(), wording) fails Refusal { .. }
+}
+
+test "starting has to come first, and be followed by a condition or a date" {
+  bad = each(
+    "starting",
+    "starting not",
+    "starting 1000-13-1",
+    "starting starting moon full",
+    "starting not tomorrow",
+    "not starting moon full",
+    "tomorrow",
+  )
+  expect read(example_book(), bad, allows_starting: true) fails Refusal {
+    message: "I can't read the condition \"{bad}\". Say help for those I can.",
+  }
 }

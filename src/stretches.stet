@@ -45,14 +45,18 @@ pub data Stretch { start: Day, score: Int }
 // Of the stretches that meet every condition, the one with the highest score, or the lowest. The
 // earliest wins a tie.
 pub fn find_stretch(book: Book, quest: Quest, party: [Character], asked: [Condition]) -> Stretch? {
-  // Stretches overlap, so each day is judged once, here.
+  // Stretches overlap, so each day is scored and held to the lasting conditions once, here.
   year = coming_year(book.today)
   scores = year.map(day => day_score(book, party, quest.topic, day))
-  is_open = year.map(day => meets_all(book, asked, day))
+  lasting = asked.filter(condition => not condition.is_for_start)
+  is_open = year.map(day => meets_all(book, lasting, day))
 
   var found: Stretch? = none
   for at in 0..days_in_year - quest.length + 1 {
-    if is_open[at..at + quest.length].has(false) { continue }
+    if is_open[at..at + quest.length].has(false) or not meets_all(book, asked, year[at]) {
+      continue
+    }
+
     score = scores[at..at + quest.length].sum()
     if found is some(leader) and not quest.aim.prefers(score, leader.score) { continue }
     found = Stretch { start: year[at], score }

@@ -27,22 +27,25 @@ fn seasoned_book() -> Book {
 
 test "she finds the stretch that trying each one by her printed words would" (
   quest: Quest,
-  example: Example,
+  lasting: Example,
+  starting: Example,
 ) {
   book = seasoned_book()
   party = book.characters[..2]
   year = List.filled_by(360, later => book.today + 1 + later)
   scores = year.map(day => printed_score(book, party, quest.topic, day))
-  is_met = year.map(day => example.looks_met(book, day))
+  is_met = year.map(day => lasting.looks_met(book, day))
   var fitting = List<Stretch>()
   for at, start in year {
-    if at + quest.length <= 360 and is_met[at..at + quest.length].all(met => met) {
+    if at + quest.length > 360 or not starting.looks_met(book, start) { continue }
+    if is_met[at..at + quest.length].all(met => met) {
       fitting.push(Stretch { start, score: scores[at..at + quest.length].sum() })
     }
   }
 
   fitting.sort_by(each => (if quest.aim == :best { -each.score } else { each.score }, each.start))
-  asked = split_conditions(book, "when {example.wording}".words().list()).1
+  line = "when starting {starting.wording}, {lasting.wording}"
+  asked = split_conditions(book, line.words().list(), allows_starting: true).1
   expect find_stretch(book, quest, party, asked) == fitting.first()
 }
 
@@ -191,4 +194,136 @@ test "a stretch is kept once, in the party's history, and a guest only gets its 
     daily = [start, start + 1].map(day => book.forecast_for(name, day)?.text else "none").join("\n")
     expect history == if name == "Tobin" { daily } else { "{reply}\n{daily}" }
   }
+}
+
+test "a condition that no stretch meets throughout may still be met at the start" {
+  var book = example_book()
+  _ = tell(edit book, "born Kes 980-6-9")
+  expect tell(
+    edit book,
+    "worst 4 days of battle for Tobin and Mira and Kes when moon full, not in Frostwane",
+  ) == """
+    No stretch of 4 days in the coming year meets every condition.
+    Days that meet each one alone:
+       30  moon full
+      330  not in Frostwane
+
+    """
+  expect tell(
+    edit book,
+    "worst 4 days of battle for Tobin and Mira and Kes when starting moon full, not in Frostwane",
+  ) == """
+    The worst time for Tobin and Mira and Kes to begin 4 days of battle is 21
+    Brightfall 1000.
+      It scores -8, and meets every condition: starting moon full, not in
+      Frostwane.
+      Day                 Tobin    Mira  Kes
+      21 Brightfall 1000  mixed -  good  good
+      22 Brightfall 1000  mixed    bad   mixed
+      23 Brightfall 1000  good -   bad   mixed -
+      24 Brightfall 1000  bad -    bad   good
+      A + promises well for battle, and a - warns of it.
+
+    """
+}
+
+test "starting fixes the first day, if the stretch then lies in the coming year" {
+  var book = example_book()
+  expect tell(edit book, "best 3 days of health for Mira when starting tomorrow") == """
+    The best time for Mira to begin 3 days of health is 2 Frostwane 1000.
+      It scores 3, and meets every condition: starting tomorrow.
+      Day               Mira
+      2 Frostwane 1000  bad -
+      3 Frostwane 1000  good +
+      4 Frostwane 1000  good +
+      A + promises well for health, and a - warns of it.
+
+    """
+  expect tell(edit book, "best 3 days of health for Mira when starting today") == """
+    No stretch of 3 days in the coming year meets every condition.
+    Days that meet each one alone:
+      0  starting today
+
+    """
+  expect tell(edit book, "worst 30 days of secrets for Mira when starting 1000-12-3") == """
+    No stretch of 30 days in the coming year meets every condition.
+    Days that meet each one alone:
+      1  starting 1000-12-3
+
+    """
+  expect tell(edit book, "worst 30 days of secrets for Mira when Starting 2 Nightmarch 1000") == """
+    The worst time for Mira to begin 30 days of secrets is 2 Nightmarch 1000.
+      It scores 0, and meets every condition: Starting 2 Nightmarch 1000.
+      Day                 Mira
+      2 Nightmarch 1000   mixed -
+      3 Nightmarch 1000   mixed
+      4 Nightmarch 1000   bad
+      5 Nightmarch 1000   good -
+      6 Nightmarch 1000   good
+      7 Nightmarch 1000   good
+      8 Nightmarch 1000   good
+      9 Nightmarch 1000   good
+      10 Nightmarch 1000  mixed
+      11 Nightmarch 1000  bad
+      12 Nightmarch 1000  mixed
+      13 Nightmarch 1000  bad
+      14 Nightmarch 1000  mixed
+      15 Nightmarch 1000  mixed
+      16 Nightmarch 1000  mixed
+      17 Nightmarch 1000  good
+      18 Nightmarch 1000  bad -
+      19 Nightmarch 1000  good
+      20 Nightmarch 1000  mixed
+      21 Nightmarch 1000  mixed -
+      22 Nightmarch 1000  bad -
+      23 Nightmarch 1000  good +
+      24 Nightmarch 1000  mixed
+      25 Nightmarch 1000  good
+      26 Nightmarch 1000  good
+      27 Nightmarch 1000  mixed
+      28 Nightmarch 1000  mixed
+      29 Nightmarch 1000  good
+      30 Nightmarch 1000  good
+      1 Frostwane 1001    good
+      A + promises well for secrets, and a - warns of it.
+
+    """
+}
+
+test "lasting and starting conditions are listed as they were typed" {
+  var book = example_book()
+  expect tell(
+    edit book,
+    "best 2 days of love for Mira when good for Tobin, starting not in Haymere",
+  ) == """
+    The best time for Mira to begin 2 days of love is 4 Frostwane 1000.
+      It scores 5, and meets every condition: good for Tobin, starting not in
+      Haymere.
+      Day               Mira
+      4 Frostwane 1000  good +
+      5 Frostwane 1000  mixed +
+      A + promises well for love, and a - warns of it.
+
+    """
+}
+
+test "a guest who matters only at the start has to be born, and gets every day's forecast" {
+  var book = example_book()
+  _ = tell(edit book, "born Pip tomorrow")
+  line = "worst 5 days of love for Mira when starting not bad for Pip"
+  expect tell(edit book, line).starts_with("Pip isn't born until 2 Frostwane 1000.")
+  expect book.forecasts.is_empty() and book.advice.is_empty()
+
+  expect tell(edit book, "next\n{line}").starts_with("The worst time for Mira to begin")
+  expect book.forecasts.filter(kept => kept.name == "Pip").map(kept => kept.day)
+    == List.filled_by(5, later => book.advice[0].day + later)
+}
+
+test "the other searches can't read starting" {
+  var book = example_book()
+  wording = each("starting moon full", "starting tomorrow")
+  expect tell(
+    edit book,
+    "{each("lucky Mira", "wedding Mira and Pip", "danger Mira")} when {wording}",
+  ) == "I can't read the condition \"{wording}\". Say help for those I can.\n"
 }
