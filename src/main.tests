@@ -54,7 +54,13 @@ test "what can't be saved isn't shown" with scenarios {
     saved = read_file("horoscopes.json")
     greeting = run_command("").stdout
     main_host().edit_disk((edit disk) => disk.free_bytes = 0)
-    line = each("forecast tomorrow", "lucky Mira", "danger Mira", "happened Mira bad")
+    line = each(
+      "forecast tomorrow",
+      "lucky Mira",
+      "danger Mira",
+      "best 2 days of love for Mira",
+      "happened Mira bad",
+    )
     refused = run_command("", input: "{line}\n")
     expect refused.exit_code == 1 and refused.stdout == greeting
     expect read_file("horoscopes.json") == saved
@@ -69,6 +75,7 @@ test "a session for each line prints just what one book in memory would reply" w
     happened Mira bad
     wedding Mira and Tobin
     danger Tobin
+    worst 3 days of battle for Mira and Tobin
     lessons
     history
     """

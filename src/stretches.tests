@@ -1,7 +1,8 @@
 import ./citations { typed }
-import ./conditions { Example, example_book, split_conditions }
+import ./conditions { Example, example_book, looks_like, split_conditions }
 import ./forecasts { as_printed }
-import ./helpers { tell }
+import ./helpers { new_book, tell, unwrapped }
+import ./omens { Luck }
 
 // A slow model of the score, which goes by the words of the forecasts that she would give.
 fn printed_score(book: Book, party: [Character], topic: Topic, day: Day) -> Int {
@@ -326,4 +327,81 @@ test "the other searches can't read starting" {
     edit book,
     "{each("lucky Mira", "wedding Mira and Pip", "danger Mira")} when {wording}",
   ) == "I can't read the condition \"{wording}\". Say help for those I can.\n"
+}
+
+test "after a lesson, the days that she has forecast count as they did" {
+  var book = example_book()
+  _ = tell(edit book, "next 3")
+  expect tell(edit book, "best 4 days of travel for Mira when starting tomorrow") == """
+    The best time for Mira to begin 4 days of travel is 5 Frostwane 1000.
+      It scores -4, and meets every condition: starting tomorrow.
+      Day               Mira
+      5 Frostwane 1000  mixed -
+      6 Frostwane 1000  bad -
+      7 Frostwane 1000  mixed -
+      8 Frostwane 1000  good +
+      A + promises well for travel, and a - warns of it.
+
+    """
+  expect tell(edit book, "next\nhappened Mira bad travel").contains("Quileth's squares")
+  expect tell(edit book, "best 5 days of travel for Mira when starting tomorrow") == """
+    The best time for Mira to begin 5 days of travel is 6 Frostwane 1000.
+      It scores -7, and meets every condition: starting tomorrow.
+      Day                Mira
+      6 Frostwane 1000   bad -
+      7 Frostwane 1000   mixed -
+      8 Frostwane 1000   good +
+      9 Frostwane 1000   mixed -
+      10 Frostwane 1000  bad -
+      A + promises well for travel, and a - warns of it.
+
+    """
+}
+
+// Checks a reply's table and score against the forecasts that she gives now.
+fn check_table(book: Book, reply: Str, quest: Quest, party: [Character], start: Day) {
+  var scratch = copy book, rows = List<Text>(), score = 0
+  for day in start..start + quest.length {
+    rows.push(book.show(day))
+    score += printed_score(book, party, quest.topic, day)
+    for person in party {
+      said = as_printed(tell(edit scratch, "forecast {person.name} {typed(day)}"), quest.topic)
+      rows.push(said.luck.name)
+      if said.mark != :no_line {
+        rows.push(if said.mark == :fair { "+" } else { "-" })
+      }
+    }
+  }
+
+  names = party.map(person => person.name).join(" ")
+  expect unwrapped(reply).contains(" Day {names} {rows.join(" ")} A + promises")
+  expect reply.replace(",", ".").contains("It scores {score}.")
+}
+
+test "whatever she learns or is told, her table matches her forecasts and the conditions hold" (
+  seed: Int,
+  quest: Quest,
+  outcomes: [Luck; 8],
+  birthday: i16,
+) {
+  var book = new_book(seed)
+  _ = tell(edit book, "born Mira 974-3-17\nborn Tobin 971-11-2\nborn Pip 990-5-5\nborn Ada 960-1-9")
+  party = [book.characters[1], book.characters[0]]
+  lessons = outcomes.map(outcome => "forecast Mira\nhappened Mira {outcome}\nnext\n").join("")
+  _ = tell(edit book, "{lessons}today 999-12-20")
+  reply = tell(
+    edit book,
+    "{quest.aim} {quest.length} days of {quest.topic} for Tobin and Mira "
+      + "when starting not mixed for Ada{each("", ", not bad for Pip")}",
+  )
+
+  advice = book.advice.first() else return
+  _ = tell(edit book, "today 1001-2-1\n{lessons}")
+  for name in ["Mira", "Pip", "Ada"] { _ = tell(edit book, "born {name} {typed(birthday)}") }
+
+  check_table(book, reply, quest, party, advice.day)
+  expect not looks_like(book, advice.day, "Ada", "mixed")
+  if reply.contains("Pip") {
+    expect not quest.days_from(advice.day).any(day => looks_like(book, day, "Pip", "bad"))
+  }
 }
