@@ -15,7 +15,7 @@ pub fn coming_year(today: Day) -> List<Day> {
   List.filled_by(days_in_year, index => today + 1 + index)
 }
 
-pub fn meets_all(book: Book, conditions: [Condition], day: Day) -> Bool {
+fn meets_all(book: Book, conditions: [Condition], day: Day) -> Bool {
   claim result == all_hold(conditions, book, day)
 
   conditions.all(condition => condition.is_met(book, day))

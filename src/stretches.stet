@@ -1,10 +1,10 @@
 // Scores stretches of days for a party's undertaking, and finds the best or the worst.
 import ./book { Book, Character }
-import ./calendar { Day, days_in_year }
+import ./calendar { Day, days_in_year, max_year }
 import ./conditions { Condition }
 import ./forecasts { Prospect, prospect }
 import ./lore { Topic }
-import ./search { coming_year, meets_all }
+import ./search { coming_year }
 
 pub const max_length = 30
 
@@ -37,37 +37,107 @@ fn points(seen: Prospect) -> Points {
 }
 
 fn day_score(book: Book, party: [Character], topic: Topic, day: Day) -> Int {
+  claim result == party.sum(person => worth(prospect(book, person, day, topic)))
+
   party.sum(person => points(prospect(book, person, day, topic)))
+}
+
+// What one forecast counts for. It's worded apart from `points`, which is checked against it.
+spec fn worth(seen: Prospect) -> Int {
+  match (seen.luck, seen.mark) {
+    (:good, :fair) => 3
+    (:mixed, :fair) => 2
+    (:bad, :fair) | (:good, :no_line) => 1
+    (:mixed, :no_line) => 0
+    (:bad, :no_line) | (:good, :ill) => -1
+    (:mixed, :ill) => -2
+    (:bad, :ill) => -3
+  }
 }
 
 pub data Stretch { start: Day, score: Int }
 
+// Each condition holds on every day that it binds.
+pub spec fn holds_throughout(book: Book, quest: Quest, asked: [Condition], start: Day) -> Bool {
+  opaque
+  every condition in asked {
+    every day: Day {
+      if day == start or (start < day < start + quest.length and not condition.is_for_start) {
+        condition.holds(book, day)
+      }
+    }
+  }
+}
+
+// The stretch lies wholly in the coming year, and meets the conditions.
+pub spec fn fits(book: Book, quest: Quest, asked: [Condition], start: Day) -> Bool {
+  book.today < start
+    and start + quest.length - 1 <= book.today + 360
+    and holds_throughout(book, quest, asked, start)
+}
+
+pub spec fn total(book: Book, quest: Quest, party: [Character], start: Day) -> Int {
+  opaque
+  range_list(start, start + quest.length).sum(number => if Day.of(number) is some(day) {
+    day_score(book, party, quest.topic, day)
+  } else {
+    0
+  })
+}
+
+// It fits, and every other that does scores less well for this aim, or as well but later.
+pub spec fn is_winner(
+  book: Book,
+  quest: Quest,
+  party: [Character],
+  asked: [Condition],
+  stretch: Stretch,
+) -> Bool {
+  opaque
+  fits(book, quest, asked, stretch.start)
+    and stretch.score == total(book, quest, party, stretch.start)
+    and every other: Day {
+      if fits(book, quest, asked, other) {
+        lead = stretch.score - total(book, quest, party, other)
+        (if quest.aim == :best { lead > 0 } else { lead < 0 })
+          or (lead == 0 and stretch.start <= other)
+      }
+    }
+}
+
 // Of the stretches that meet every condition, the one with the highest score, or the lowest. The
 // earliest wins a tie.
 pub fn find_stretch(book: Book, quest: Quest, party: [Character], asked: [Condition]) -> Stretch? {
-  // Stretches overlap, so each day is scored and held to the lasting conditions once, here.
+  claim fails == (book.today >= max_year * 360)
+  claim if succeeds and result is some(stretch) { is_winner(book, quest, party, asked, stretch) }
+  claim if succeeds and result is none {
+    every start: Day { not fits(book, quest, asked, start) }
+  }
+
+  // Stretches overlap, so each day is scored once, here.
   year = coming_year(book.today)
   scores = year.map(day => day_score(book, party, quest.topic, day))
-  lasting = asked.filter(condition => not condition.is_for_start)
-  is_open = year.map(day => meets_all(book, lasting, day))
-
-  var found: Stretch? = none
-  for at in 0..days_in_year - quest.length + 1 {
-    if is_open[at..at + quest.length].has(false) or not meets_all(book, asked, year[at]) {
-      continue
-    }
-
-    score = scores[at..at + quest.length].sum()
-    if found is some(leader) and not quest.aim.prefers(score, leader.score) { continue }
-    found = Stretch { start: year[at], score }
-  }
-
-  found
+  prove every day in book.today + 1..=book.today + 360 { year[day - book.today - 1] == day }
+  starts = year[..days_in_year - quest.length + 1].filter(
+    start => meets_conditions(book, quest, asked, start)
+  )
+  prove every start: Day { starts.has(start) == fits(book, quest, asked, start) }
+  stretches =
+    starts.map(start => Stretch { start, score: scores[start - year[0]..][..quest.length].sum() })
+  prove every stretch in stretches { stretch.score == total(book, quest, party, stretch.start) }
+  stretches.min_by(
+    stretch => (if quest.aim == :best { -stretch.score } else { stretch.score }, stretch.start)
+  )
 }
 
-fn Aim.prefers(self, score: Int, other: Int) -> Bool {
-  match self {
-    :best => score > other
-    :worst => score < other
-  }
+fn meets_conditions(book: Book, quest: Quest, asked: [Condition], start: Day) -> Bool {
+  claim result == holds_throughout(book, quest, asked, start)
+
+  days = quest.days_from(start)
+  prove every day in start..start + quest.length { days[day - start] == day }
+  asked.all(condition => if condition.is_for_start {
+    condition.is_met(book, start)
+  } else {
+    days.all(day => condition.is_met(book, day))
+  })
 }
