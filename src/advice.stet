@@ -5,11 +5,12 @@ import ./book { Advice, Book, Character }
 import ./calendar { Day, max_year }
 import ./conditions { Condition, all_hold, everyone_concerned }
 import ./forecasts { Prospect, check_born, forecast, prospect }
+import ./lore { Topic }
 import ./prose { columns, paragraph }
 import ./search {
   bad_days, bad_days_in_dangerous_week, best_day, coming_year, week_from, worst_week,
 }
-import ./stretches { Quest, Stretch, find_stretch }
+import ./stretches { Quest, Stretch, find_stretch, fits, is_winner }
 
 const no_day = "No day in the coming year meets every condition, and I won't pretend that one does."
 
@@ -202,7 +203,50 @@ fn justify(book: Book, conditions: [Condition], day: Day) -> Text {
   text
 }
 
+spec fn has_stretch(book: Book, quest: Quest, asked: [Condition]) -> Bool {
+  any start: Day { fits(book, quest, asked, start) }
+}
+
 pub fn plan(edit book: Book, quest: Quest, party: [Character], asked: [Condition]) -> Text {
+  proved require every person in party { book.knows(person) }
+  proved require every condition in asked { condition.fact.is_about_known(book) }
+
+  claim fails == ((old book).today >= max_year * 360 or names_unborn(old book, party, asked))
+  claim if fails { identical(book, old book) }
+  claim book.follows(old book)
+
+  // If any stretch fits, she names the winner, and keeps what she said and every forecast behind
+  // it.
+  claim if succeeds and has_stretch(old book, quest, asked) {
+    find_stretch(old book, quest, party, asked) is some(stretch)
+      and is_winner(old book, quest, party, asked, stretch)
+      and result == present(old book, quest, party, asked, stretch)
+      and book.advice.has(Advice {
+        names: party.map(person => person.name),
+        day: stretch.start,
+        text: result,
+      })
+      and every day in stretch.start..stretch.start + quest.length {
+        is_settled(book, party, asked, day)
+      }
+  }
+
+  // Writing those forecasts down changes no cell of her table, and no condition's answer.
+  claim every person in party {
+    every day: Day {
+      prospect(book, person, day, quest.topic) == prospect(old book, person, day, quest.topic)
+    }
+  }
+
+  claim every condition in asked {
+    every day: Day { condition.holds(book, day) == condition.holds(old book, day) }
+  }
+
+  // Otherwise she says so, and writes nothing down.
+  claim if succeeds and not has_stretch(old book, quest, asked) {
+    identical(book, old book) and result.starts_with(no_stretch(quest))
+  }
+
   concerned = everyone_concerned(party, asked)
   for person in concerned { check_born(book, person, book.today) }
   stretch =
@@ -215,7 +259,14 @@ pub fn plan(edit book: Book, quest: Quest, party: [Character], asked: [Condition
   }
 
   // The forecasts are kept, but there are too many to print.
-  _ = give(edit book, advice, concerned, quest.days_from(stretch.start))
+  days = quest.days_from(stretch.start)
+  prove every day in stretch.start..stretch.start + quest.length {
+    days[day - stretch.start] == day
+  }
+
+  prove every person in concerned { book.knows(person) }
+  prove have_own_names(concerned)
+  _ = give(edit book, advice, concerned, days)
   advice.text
 }
 
@@ -270,13 +321,70 @@ fn give(edit book: Book, advice: Advice, people: [Character], days: [Day]) -> Te
     every day in days { book.is_settled(person, day) }
   }
 
+  // What she writes is what she went by. Forecasts are kept by name, so this takes distinct names.
+  claim if have_own_names(people) {
+    every person in people {
+      every day: Day { book.luck(person, day) == (old book).luck(person, day) }
+    }
+  }
+
+  claim if have_own_names(people) {
+    every person in people {
+      every day: Day {
+        every topic: Topic {
+          prospect(book, person, day, topic) == prospect(old book, person, day, topic)
+        }
+      }
+    }
+  }
+
   book.keep_advice(advice)
   var text = copy advice.text
   for person in people {
-    for day in days { text.add("\n" + forecast(edit book, person, day)) }
+    invariant if have_own_names(people) {
+      every each in people {
+        every date: Day { book.luck(each, date) == (old book).luck(each, date) }
+      }
+    }
+
+    invariant if have_own_names(people) {
+      every each in people {
+        every date: Day {
+          every topic: Topic {
+            prospect(book, each, date, topic) == prospect(old book, each, date, topic)
+          }
+        }
+      }
+    }
+
+    for day in days {
+      invariant if have_own_names(people) {
+        every each in people {
+          every date: Day { book.luck(each, date) == (old book).luck(each, date) }
+        }
+      }
+
+      invariant if have_own_names(people) {
+        every each in people {
+          every date: Day {
+            every topic: Topic {
+              prospect(book, each, date, topic) == prospect(old book, each, date, topic)
+            }
+          }
+        }
+      }
+
+      text.add("\n" + forecast(edit book, person, day))
+    }
   }
 
   text
+}
+
+spec fn have_own_names(people: [Character]) -> Bool {
+  every one in people {
+    every other in people { one == other or one.name != other.name }
+  }
 }
 
 fn wordings(conditions: [Condition]) -> Text { conditions.map(each => each.wording).join(", ") }

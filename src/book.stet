@@ -66,6 +66,9 @@ pub fn Book.character(self, name: Str) -> Character? {
   @characters.first_where(character => unicode.name_key(character.name) == key)
 }
 
+// This is the person whom she knows by that name, so no two that she knows share one.
+pub spec fn Book.knows(self, person: Character) -> Bool { @character(person.name) == person }
+
 // Replaces anyone who has this name.
 pub fn Book.enter(edit self, take character: Character) {
   claim @keeps_ink(old self)

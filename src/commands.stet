@@ -93,6 +93,15 @@ fn obey(edit book: Book, words: [Str]) -> Text {
     last split_conditions returned parts and parts.1 == asked
   }
 
+  claim before advice.plan(_, quest, party, asked) {
+    last split_quest returned opening
+      and opening.0 == quest
+      and last characters returned named
+      and named == party
+      and last split_conditions returned parts
+      and parts.1 == asked
+  }
+
   verb = words.first() else return ""
   rest = words[1..]
   match verb.lower_ascii() {

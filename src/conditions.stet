@@ -59,6 +59,17 @@ pub spec fn Fact.is_settled(self, book: Book, day: Day) -> Bool {
   }
 }
 
+pub spec fn Fact.is_about_known(self, book: Book) -> Bool {
+  if self is :luck(person, _) { book.knows(person) } else { true }
+}
+
+// No command can change whether a settled condition holds.
+pub proof fn stays_settled(condition: Condition, book: Book, later: Book, day: Day) {
+  require later.follows(book), condition.fact.is_settled(book, day)
+
+  claim condition.holds(later, day) == condition.holds(book, day)
+}
+
 pub fn Condition.is_met(self, book: Book, day: Day) -> Bool {
   claim result == @holds(book, day)
 
@@ -114,6 +125,10 @@ pub fn split_conditions(
   words: [Str],
   allows_starting: Bool = false,
 ) -> ([Str], List<Condition>) {
+  claim if succeeds {
+    every condition in result.1 { condition.fact.is_about_known(book) }
+  }
+
   at = words.find_where(word => word.equals_no_case_ascii("when")) else return (words, [])
   (words[..at], parse_all(book, words[at + 1..], allows_starting))
 }
@@ -130,6 +145,8 @@ fn parse_all(book: Book, words: [Str], allows_starting: Bool) -> List<Condition>
 }
 
 fn parse(book: Book, wording: Str, allows_starting: Bool) -> Condition {
+  claim if succeeds { result.fact.is_about_known(book) }
+
   lower = wording.lower_ascii()
   words = lower.words().list()
   is_for_start = allows_starting and words[0] == "starting"

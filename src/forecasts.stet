@@ -23,6 +23,23 @@ pub fn forecast(edit book: Book, person: Character, day: Day) -> Text {
     book.forecast_for(person.name, day)?.luck == (old book).luck(person, day)
   }
 
+  // Writing it down changes nobody's luck or prospects, so the advice that led to it stays true.
+  claim every other: Character {
+    if other == person or other.name != person.name {
+      every date: Day { book.luck(other, date) == (old book).luck(other, date) }
+    }
+  }
+
+  claim every other: Character {
+    if other == person or other.name != person.name {
+      every date: Day {
+        every topic: Topic {
+          prospect(book, other, date, topic) == prospect(old book, other, date, topic)
+        }
+      }
+    }
+  }
+
   if book.forecast_for(person.name, day) is some(kept) { return kept.text }
   check_born(book, person, day)
   written = compose(book, person, day)
@@ -38,8 +55,24 @@ pub data Prospect { luck: Luck, mark: Mark }
 
 // Goes by the forecast that she has kept, or else by the one that she would make now.
 pub fn prospect(book: Book, person: Character, day: Day, topic: Topic) -> Prospect {
+  claim if person.birthday <= day { result.luck == book.luck(person, day) }
+
   written = book.forecast_for(person.name, day) else compose(book, person, day)
   read_prospect(written, book.omens(person, day), topic)
+}
+
+// Once a forecast is kept, no command can change what's read from it.
+pub proof fn prospect_is_settled(
+  book: Book,
+  later: Book,
+  person: Character,
+  day: Day,
+  topic: Topic,
+) {
+  require later.follows(book), book.is_settled(person, day)
+
+  claim later.forecast_for(person.name, day) == book.forecast_for(person.name, day)
+  claim prospect(later, person, day, topic) == prospect(book, person, day, topic)
 }
 
 // A forecast doesn't record its omens, and her weights may have changed since, so this finds them

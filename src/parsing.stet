@@ -57,6 +57,8 @@ pub fn new_name(book: Book, words: [Str]) -> Text {
 }
 
 pub fn character(book: Book, words: [Str]) -> Character {
+  claim if succeeds { book.knows(result) }
+
   if words.is_empty() { fail Refusal { message: "For whom? I need a name." } }
   name = words.join(" ")
   book.character(name) else {
@@ -68,6 +70,10 @@ pub fn character(book: Book, words: [Str]) -> Character {
 
 // Reads names joined by "and".
 pub fn characters(book: Book, words: [Str]) -> List<Character> {
+  claim if succeeds {
+    every person in result { book.knows(person) }
+  }
+
   people =
     words.split_where(word => word.equals_no_case_ascii("and")).map(name => character(book, name))
   if Set.of(people.map(person => person.name)).size < people.size {
