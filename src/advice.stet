@@ -347,16 +347,6 @@ fn give(edit book: Book, advice: Advice, people: [Character], days: [Day]) -> Te
       }
     }
 
-    invariant if have_own_names(people) {
-      every each in people {
-        every date: Day {
-          every topic: Topic {
-            prospect(book, each, date, topic) == prospect(old book, each, date, topic)
-          }
-        }
-      }
-    }
-
     for day in days {
       invariant if have_own_names(people) {
         every each in people {

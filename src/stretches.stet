@@ -122,8 +122,18 @@ pub fn find_stretch(book: Book, quest: Quest, party: [Character], asked: [Condit
     start => meets_conditions(book, quest, asked, start)
   )
   prove every start: Day { starts.has(start) == fits(book, quest, asked, start) }
-  stretches =
-    starts.map(start => Stretch { start, score: scores[start - year[0]..][..quest.length].sum() })
+
+  // Adding up a run of those scores gives that stretch's total.
+  prove every start in starts {
+    scores[start - book.today - 1..start - book.today - 1 + quest.length].sum()
+      == total(book, quest, party, start)
+  }
+
+  stretches = starts.map(start => {
+    at = start - book.today - 1
+    Stretch { start, score: scores[at..at + quest.length].sum() }
+  })
+
   prove every stretch in stretches { stretch.score == total(book, quest, party, stretch.start) }
   stretches.min_by(
     stretch => (if quest.aim == :best { -stretch.score } else { stretch.score }, stretch.start)
