@@ -10,7 +10,7 @@ None.
    there is such a day, she finds one. A day or a week that she has named goes on meeting every
    condition, whatever I tell her afterward.
 4. A forecast or a recommendation that I've been shown is kept word for word, however she later
-   explains it.
+   explains it, and whatever I rename.
 5. What she blames for a miss was in that day's sky, wasn't in her forecast, and points the way
    that things went. From then on it weighs more, and nothing else has changed weight.
 6. She says that nothing she left out accounts for a miss only when that's true: her forecast cites
@@ -21,6 +21,9 @@ None.
    she gives for that person and day, whenever I ask for it and whatever she has learned.
 9. If any stretch in the coming year meets every condition, she names one, and it goes on meeting
    them. When she names it, no stretch that meets them scores higher, or for `worst`, lower.
+10. Under any name, a body has the same orbit, title and home, and the weights that she has learned
+    for it.
+11. A word in a condition never stands for two bodies.
 
 ## Other rules that a user would notice
 - In every world, a year has 12 months of 30 days. Each world has its own names for them.
@@ -61,6 +64,20 @@ None.
   forecast has that citation, she blames neither for its miss.
 - A condition can name a body by the title that `sky` prints, with or without "the", in any letter
   case. "moon" alone is the great moon. She lists each condition as it was typed.
+- `rename BODY to NAME` splits at the first "to", and takes a body as a condition does. From then on
+  she spells the name as it was typed. Conditions and `rename` take it in any letter case, and no
+  longer take the old one.
+- A body's new name is one word of 1 to 20 letters, from A to Z. It can't be a word that a condition
+  would read as another body of this sky, or after, and, before, for, in, is, not, starting, the, to
+  or when. A name that another body has given up is free.
+- `rename` refuses a missing part first, then an unknown body, then a name's form, and then a name
+  that's taken. A refusal changes nothing.
+- A forecast, a recommendation or an account that's in the book keeps the names that it was written
+  with, even when she reads it out again. Its citations go on meaning the bodies that had those
+  names then, so renaming changes no mark, and nothing that she may blame.
+- A birth chart reads each angle from the body whose present name sorts first, with capitals before
+  small letters. So renaming can turn such a line around, or change which of two equally close
+  angles she reads.
 - A condition that she can't read, such as one with a title that this sky lacks, refuses the whole
   search.
 - She accounts only for a day that she forecast and that has come, and only once.
