@@ -112,7 +112,7 @@ fn conditions_for(
   direct = planets.map(planet => Condition {
     fact: :retrograde(planet),
     is_wanted: false,
-    wording: "{planet.name} direct",
+    wording: "{planet.first_name} direct",
   })
 
   prove every body in book.sky.bodies {

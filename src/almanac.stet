@@ -7,7 +7,7 @@ import ./sky { Body, Position, Sky }
 
 pub fn describe_world(sky: Sky) -> Text {
   bodies: List<List<Text>> = sky.bodies.map(body => [
-    body.name,
+    body.first_name,
     body.figure.title,
     "rules {body.figure.topic}",
     describe_motion(body),
@@ -15,7 +15,7 @@ pub fn describe_world(sky: Sky) -> Text {
 
   var constellations = List<List<Text>>()
   for index, each in sky.constellations {
-    residents = sky.bodies.filter(body => body.home == each.sign).map(body => body.name)
+    residents = sky.bodies.filter(body => body.home == each.sign).map(body => body.first_name)
     constellations.push([
       "the {each.name}",
       "{each.start}° to {sky.end_of(index) - 1}°",
@@ -42,7 +42,7 @@ fn describe_motion(body: Body) -> Text {
 // A table of where everything stands on this day.
 pub fn describe_positions(sky: Sky, day: Day) -> Text {
   rows: List<List<Text>> = sky.chart(day).map(position => [
-    position.body.name,
+    position.body.first_name,
     position.body.figure.title,
     "{position.degree}°",
     "in the {position.constellation.name}",
@@ -90,4 +90,4 @@ pub fn name_influence(influence: Influence) -> Text {
   }
 }
 
-fn body_at(position: Position) -> Text { "{position.body.name} at {position.degree}°" }
+fn body_at(position: Position) -> Text { "{position.body.first_name} at {position.degree}°" }

@@ -206,7 +206,7 @@ fn split_body(sky: Sky, words: [Str]) -> (Body, [Str])? {
 fn find_body(sky: Sky, words: [Str]) -> Body? {
   name = words.join(" ")
   sky.bodies.first_where(
-    body => body.name.equals_no_case_ascii(name)
+    body => body.first_name.equals_no_case_ascii(name)
       or body.figure.title.trim_prefix("the ").equals_no_case_ascii(name)
       or (body.figure is :sun | :moon and body.figure.name == name)
   )

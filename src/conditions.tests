@@ -79,11 +79,12 @@ test "each condition is met on just the days when her printed sky and forecasts 
 test "a phase that's printed or asked for goes by how far the moon is ahead of the sun" {
   // This sky has a dark moon too.
   book = new_book(1)
-  moon = book.sky.bodies[each(1, 2)].name
+  moon = book.sky.bodies[each(1, 2)].first_name
   var leads = Set<Int>()
   for day in 0..1500 {
     row = row_for(book, moon, day)
-    lead = (degree_in(row) - degree_in(row_for(book, book.sky.bodies[0].name, day))).floor_mod(360)
+    lead =
+      (degree_in(row) - degree_in(row_for(book, book.sky.bodies[0].first_name, day))).floor_mod(360)
     leads.add(lead)
     for phase in ["new", "waxing", "full", "waning"] {
       is_due = phase == phase_at(lead)
@@ -119,15 +120,15 @@ test "each body, constellation, angle, month and person is read as the one that 
   _ = tell(edit book, "born Mira 974-3-17\nborn Mira the Younger 999-1-1")
   var cases = List<(Text, Fact)>()
   for body in book.sky.bodies {
-    cases.push(("{body.name} retrograde", :retrograde(body)))
-    cases.push(("{body.name} at home", :in_sign(body, body.home)))
+    cases.push(("{body.first_name} retrograde", :retrograde(body)))
+    cases.push(("{body.first_name} at home", :in_sign(body, body.home)))
     for place in book.sky.constellations {
-      cases.push(("{body.name} in the {place.name}", :in_sign(body, place.sign)))
+      cases.push(("{body.first_name} in the {place.name}", :in_sign(body, place.sign)))
     }
 
     for other in book.sky.bodies {
       for aspect in Aspect.all {
-        cases.push(("{body.name} {aspect} {other.name}", :angle(body, aspect, other)))
+        cases.push(("{body.first_name} {aspect} {other.first_name}", :angle(body, aspect, other)))
       }
     }
   }
@@ -168,11 +169,11 @@ test "each title that she prints means what that body's name does, in any condit
     book = new_book(seed)
     for body in book.sky.bodies {
       figures.add(body.figure)
-      before_degree = row_for(book, body.name, 0).cut_text("°").0.words().list()
+      before_degree = row_for(book, body.first_name, 0).cut_text("°").0.words().list()
       title = before_degree[1..before_degree.size - 1].join(" ")
       bare = title.trim_prefix("the ")
       for shape in shapes_for(book, body) {
-        by_name = read(book, shape.replace("BODY", body.name))[0]
+        by_name = read(book, shape.replace("BODY", body.first_name))[0]
         for spelling in [title, bare, title.upper_ascii(), bare.lower_ascii()] {
           wording = shape.replace("BODY", spelling)
           expect read(book, wording) == [Condition { ..by_name, wording }]

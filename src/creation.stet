@@ -36,7 +36,7 @@ pub fn create_sky(seed: Seed) -> Sky uses nothing {
   var bodies = List<Body>()
   for index, (figure, orbit) in orbits {
     home = constellations[rng.below(constellations.size)].sign
-    bodies.push(Body { name: names[index + 1], figure, orbit, home })
+    bodies.push(Body { first_name: names[index + 1], figure, orbit, home })
   }
 
   Sky { seed, world: names[0], calendar: Calendar { months }, bodies, constellations }

@@ -3,7 +3,7 @@ import ./calendar { Day }
 test "every sky has a ruler for each topic, and no name twice" (seed: Seed) {
   sky = create_sky(seed)
   expect Topic.all.all(topic => sky.bodies.any(body => body.figure.topic == topic))
-  expect Set.of(sky.bodies.map(body => body.name) + [sky.world]).size == sky.bodies.size + 1
+  expect Set.of(sky.bodies.map(body => body.first_name) + [sky.world]).size == sky.bodies.size + 1
   expect Set.of(sky.constellations.map(each => each.sign)).size == sky.constellations.size
   expect Set.of(sky.calendar.months).size == 12
 }

@@ -42,14 +42,15 @@ test "a prospect is what the forecast says, before it's made and whatever she le
 test "a planet that's retrograde and at home is marked for the one that she went by" {
   var book = new_book(7)
   _ = tell(edit book, "born Mira 974-3-17")
-  planet = book.sky.bodies.first_where(body => body.name == "Druara") else panic("it's in this sky")
+  planet =
+    book.sky.bodies.first_where(body => body.first_name == "Druara") else panic("it's in this sky")
   day = List.filled_by(3600, later => book.today + later).first_where(day => {
     position = book.sky.position(planet, day)
     position.is_retrograde and position.is_at_home()
   }) else panic("it should be both on some day")
 
   (manner, mark) = each((Manner.retrograde, Mark.ill), (Manner.at_home, Mark.fair))
-  blamed = Influence { body: planet.name, manner }
+  blamed = Influence { body: planet.first_name, manner }
   for _ in 0..5 {
     book.keep_account(Account { name: "Mira", day: 0, blamed, text: "" })
   }

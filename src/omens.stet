@@ -48,11 +48,11 @@ pub fn omens(day_chart: [Position], birth_chart: [Position]) -> List<Omen> {
 pub fn Omen.influence(self) -> Influence {
   match self {
     :transit(contact) => Influence {
-      body: contact.from.body.name,
+      body: contact.from.body.first_name,
       manner: :angle(contact.angle.aspect),
     }
-    :retrograde(position) => Influence { body: position.body.name, manner: :retrograde }
-    :at_home(position) => Influence { body: position.body.name, manner: :at_home }
+    :retrograde(position) => Influence { body: position.body.first_name, manner: :retrograde }
+    :at_home(position) => Influence { body: position.body.first_name, manner: :at_home }
   }
 }
 

@@ -34,7 +34,7 @@ test "the ill omens are squares, oppositions, retrogrades and harsh conjunctions
   day: i32,
 ) {
   sky = create_sky(seed)
-  harsh = sky.bodies.filter(body => body.figure.is_harsh).map(body => body.name)
+  harsh = sky.bodies.filter(body => body.figure.is_harsh).map(body => body.first_name)
   for omen in omens(sky.chart(day), sky.chart(0)) {
     influence = omen.influence()
     is_ill = influence.manner is :angle(:square) | :angle(:opposite) | :retrograde

@@ -4,8 +4,10 @@ import ./calendar { Calendar, Day }
 import ./lore { Figure, Sign }
 import ./orbits { Degree, Orbit }
 
-// A body is strong while it's in its `home` constellation.
-pub data Body { name: Text, figure: Figure, orbit: Orbit, home: Sign }
+// `first_name` is the name that it had when the sky was made, and is what her records know it by. A
+// body is strong while it's in its `home` constellation.
+pub data Body { first_name: Text, figure: Figure, orbit: Orbit, home: Sign }
+pub Body is Json { first_name as "name" }
 
 // It reaches from `start` to where the next one starts.
 pub data Constellation { sign: Sign, name: Text, start: Degree }

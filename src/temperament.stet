@@ -43,13 +43,13 @@ fn read_element(chart: [Position]) -> Text {
 }
 
 fn bodies_in(chart: [Position], element: Element) -> List<Text> {
-  chart.filter(each => each.constellation.sign.element == element).map(each => each.body.name)
+  chart.filter(each => each.constellation.sign.element == element).map(each => each.body.first_name)
 }
 
 // Each angle within the chart once, the most exact first.
 fn closest_angles(chart: [Position]) -> List<Contact> {
   contacts(chart, chart)
-    .filter(contact => contact.from.body.name < contact.to.body.name)
+    .filter(contact => contact.from.body.first_name < contact.to.body.first_name)
     .sorted_by(contact => -contact.angle.closeness)
 }
 
