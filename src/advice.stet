@@ -112,7 +112,7 @@ fn conditions_for(
   direct = planets.map(planet => Condition {
     fact: :retrograde(planet),
     is_wanted: false,
-    wording: "{planet.first_name} direct",
+    wording: "{book.names.of(planet.first_name)} direct",
   })
 
   prove every body in book.sky.bodies {
@@ -196,7 +196,7 @@ fn justify(book: Book, conditions: [Condition], day: Day) -> Text {
   var text = paragraph("It meets every condition: {wordings(conditions)}.", indent: 2)
   for position in book.sky.chart(day) {
     if conditions.any(condition => condition.fact.bodies().has(position.body)) {
-      text.add("    ({cite_place(position)})\n")
+      text.add("    ({cite_place(position, book.names)})\n")
     }
   }
 

@@ -1,13 +1,14 @@
 // Plain descriptions of the sky. Every reading cites the sky through the functions here.
 import ./angles { Contact }
 import ./calendar { Day, days_in_year }
+import ./names { Names }
 import ./omens { Influence, Omen }
 import ./prose { columns, paragraph }
 import ./sky { Body, Position, Sky }
 
-pub fn describe_world(sky: Sky) -> Text {
+pub fn describe_world(sky: Sky, names: Names) -> Text {
   bodies: List<List<Text>> = sky.bodies.map(body => [
-    body.first_name,
+    names.of(body.first_name),
     body.figure.title,
     "rules {body.figure.topic}",
     describe_motion(body),
@@ -15,7 +16,8 @@ pub fn describe_world(sky: Sky) -> Text {
 
   var constellations = List<List<Text>>()
   for index, each in sky.constellations {
-    residents = sky.bodies.filter(body => body.home == each.sign).map(body => body.first_name)
+    residents =
+      sky.bodies.filter(body => body.home == each.sign).map(body => names.of(body.first_name))
     constellations.push([
       "the {each.name}",
       "{each.start}° to {sky.end_of(index) - 1}°",
@@ -40,9 +42,9 @@ fn describe_motion(body: Body) -> Text {
 }
 
 // A table of where everything stands on this day.
-pub fn describe_positions(sky: Sky, day: Day) -> Text {
+pub fn describe_positions(sky: Sky, names: Names, day: Day) -> Text {
   rows: List<List<Text>> = sky.chart(day).map(position => [
-    position.body.first_name,
+    names.of(position.body.first_name),
     position.body.figure.title,
     "{position.degree}°",
     "in the {position.constellation.name}",
@@ -60,34 +62,43 @@ fn remarks(sky: Sky, position: Position) -> List<Text> {
   remarks
 }
 
-pub fn describe_day(sky: Sky, day: Day) -> Text {
-  paragraph("The sky on {sky.calendar.show(day)}:") + describe_positions(sky, day)
+pub fn describe_day(sky: Sky, names: Names, day: Day) -> Text {
+  paragraph("The sky on {sky.calendar.show(day)}:") + describe_positions(sky, names, day)
 }
 
-pub fn cite_place(position: Position) -> Text {
+pub fn cite_place(position: Position, names: Names) -> Text {
   motion = if position.is_retrograde { "retrograde " } else { "" }
   home = if position.is_at_home() { ", its home" } else { "" }
-  "{body_at(position)} is {motion}in the {position.constellation.name}{home}"
+  "{body_at(position, names)} is {motion}in the {position.constellation.name}{home}"
 }
 
 // The two labels say whose bodies these are, as in "Mira's ".
-pub fn cite_contact(contact: Contact, from_label: Str = "", to_label: Str = "") -> Text {
-  "{from_label}{body_at(contact.from)} is {contact.angle.aspect} {to_label}{body_at(contact.to)}"
+pub fn cite_contact(
+  contact: Contact,
+  names: Names,
+  from_label: Str = "",
+  to_label: Str = "",
+) -> Text {
+  "{from_label}{body_at(contact.from, names)} is {contact.angle.aspect} "
+    + "{to_label}{body_at(contact.to, names)}"
 }
 
-pub fn cite_omen(omen: Omen, birth_label: Str = "birth ") -> Text {
+pub fn cite_omen(omen: Omen, names: Names, birth_label: Str = "birth ") -> Text {
   match omen {
-    :transit(contact) => cite_contact(contact, to_label: birth_label)
-    :retrograde(position) | :at_home(position) => cite_place(position)
+    :transit(contact) => cite_contact(contact, names, to_label: birth_label)
+    :retrograde(position) | :at_home(position) => cite_place(position, names)
   }
 }
 
-pub fn name_influence(influence: Influence) -> Text {
+pub fn name_influence(influence: Influence, names: Names) -> Text {
+  body = names.of(influence.body)
   match influence.manner {
-    :angle(aspect) => "{influence.body}'s {aspect.noun}s"
-    :retrograde => "{influence.body} in retrograde"
-    :at_home => "{influence.body} at home"
+    :angle(aspect) => "{body}'s {aspect.noun}s"
+    :retrograde => "{body} in retrograde"
+    :at_home => "{body} at home"
   }
 }
 
-fn body_at(position: Position) -> Text { "{position.body.first_name} at {position.degree}°" }
+fn body_at(position: Position, names: Names) -> Text {
+  "{names.of(position.body.first_name)} at {position.degree}°"
+}

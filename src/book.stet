@@ -2,14 +2,22 @@
 import json { Json }
 import unicode
 import ./calendar { Day, days_in_year }
+import ./names { Names }
 import ./omens { Influence, Luck, Omen, Outlook, Weights }
 import ./prose { Refusal }
-import ./sky { Sky }
+import ./sky { Body, Sky }
 
 pub data Character { name: Text, birthday: Day }
 
-// `text` is exactly what she said.
-pub data Forecast { name: Text, day: Day, luck: Luck, heeded: List<Influence>, text: Text }
+// `text` is exactly what she said, and `names` is what the bodies were called when she said it.
+pub data Forecast {
+  name: Text,
+  day: Day,
+  luck: Luck,
+  heeded: List<Influence>,
+  text: Text,
+  names: Names = Names {},
+}
 
 // What she said on hearing how a day went. It's kept apart from the forecast, which it can't touch.
 pub data Account { name: Text, day: Day, blamed: Influence?, text: Text }
@@ -27,6 +35,7 @@ pub type Book {
   pub readonly accounts: List<Account> = [],
   pub readonly advice: List<Advice> = [],
   pub readonly weights: Weights = Weights {},
+  pub readonly names: Names = Names {},
 }
 
 pub Book is Json { is_saved = true }
@@ -60,6 +69,8 @@ spec fn begins_with<T: Exact + Equal>(items: [T], start: [T]) -> Bool {
 pub fn Book.new(take sky: Sky) -> Book { Book { sky, today: 1000 * days_in_year } }
 
 pub fn Book.show(self, day: Day) -> Text { @sky.calendar.show(day) }
+
+pub fn Book.rename(edit self, body: Body, name: Str) { @names.given[body.first_name] = name }
 
 pub fn Book.character(self, name: Str) -> Character? {
   key = unicode.name_key(name)

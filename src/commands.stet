@@ -106,17 +106,17 @@ fn obey(edit book: Book, words: [Str]) -> Text {
   rest = words[1..]
   match verb.lower_ascii() {
     "help" => help
-    "world" => almanac.describe_world(book.sky)
-    "sky" => almanac.describe_day(book.sky, date_or_today(book, rest))
+    "world" => almanac.describe_world(book.sky, book.names)
+    "sky" => almanac.describe_day(book.sky, book.names, date_or_today(book, rest))
     "today" => set_today(edit book, date_or_today(book, rest))
     "next" => set_today(edit book, days_later(book.today, rest))
     "born" => enter_birthday(edit book, rest)
     "people" => list_people(book)
     "forget" => forget(edit book, character(book, rest))
-    "chart" => temperament.read_chart(book.sky, character(book, rest))
+    "chart" => temperament.read_chart(book.sky, book.names, character(book, rest))
     "match" => {
       (one, other) = couple(book, rest)
-      compatibility.read_match(book.sky, one, other)
+      compatibility.read_match(book.sky, book.names, one, other)
     }
     "forecast" => forecast(edit book, rest)
     "wedding" => {
@@ -140,7 +140,7 @@ fn obey(edit book: Book, words: [Str]) -> Text {
     "happened" => hindsight.account_for(edit book, report(book, rest))
     "history" if rest.is_empty() => hindsight.history(book, book.characters)
     "history" => hindsight.history(book, characters(book, rest))
-    "lessons" => hindsight.lessons(book.weights)
+    "lessons" => hindsight.lessons(book.weights, book.names)
     else => fail Refusal { message: "I don't know the word \"{verb}\". Say help for those I do." }
   }
 }

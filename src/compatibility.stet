@@ -3,12 +3,13 @@ import ./almanac { cite_contact, cite_place }
 import ./angles { Contact, contacts }
 import ./book { Character }
 import ./lore { Element }
+import ./names { Names }
 import ./prose { capitalized, cited, paragraph }
 import ./sky { Sky }
 
 const angles_of_each_kind = 2
 
-pub fn read_match(sky: Sky, one: Character, other: Character) -> Text {
+pub fn read_match(sky: Sky, names: Names, one: Character, other: Character) -> Text {
   chart = sky.chart(one.birthday)
   other_chart = sky.chart(other.birthday)
   angles = contacts(chart, other_chart).sorted_by(contact => -importance(contact))
@@ -21,8 +22,8 @@ pub fn read_match(sky: Sky, one: Character, other: Character) -> Text {
       mixture(suns.0.constellation.sign.element, suns.1.constellation.sign.element),
       indent: 2,
     )
-    + "    ({one.name}'s {cite_place(suns.0)})\n"
-    + "    ({other.name}'s {cite_place(suns.1)})\n"
+    + "    ({one.name}'s {cite_place(suns.0, names)})\n"
+    + "    ({other.name}'s {cite_place(suns.1, names)})\n"
 
   for (heading, kind) in [("What binds them:\n", bonds), ("What divides them:\n", strains)] {
     if not kind.is_empty() { text.add(heading) }
@@ -30,7 +31,7 @@ pub fn read_match(sky: Sky, one: Character, other: Character) -> Text {
       text.add(
         cited(
           read_angle(contact, one.name, other.name),
-          cite_contact(contact, "{one.name}'s ", "{other.name}'s "),
+          cite_contact(contact, names, "{one.name}'s ", "{other.name}'s "),
         )
       )
     }

@@ -82,7 +82,7 @@ fn read_prospect(written: Forecast, omens: [Omen], topic: Topic) -> Prospect {
   omen = omens.first_where(
     omen => omen.topic() == topic
       and written.heeded.has(omen.influence())
-      and written.text.contains(citation_line(cite_omen(omen)))
+      and written.text.contains(citation_line(cite_omen(omen, written.names)))
   ) else return Prospect { luck: written.luck, mark: :no_line }
 
   Prospect { luck: written.luck, mark: if omen.is_fair() { :fair } else { :ill } }
@@ -106,7 +106,7 @@ fn compose(book: Book, person: Character, day: Day) -> Forecast {
 
   // Each omen that she went by is cited, so she can't say later that she overlooked it.
   claim every omen in book.outlook(person, day).heeded {
-    result.text.contains(citation_line(cite_omen(omen)))
+    result.text.contains(citation_line(cite_omen(omen, result.names)))
   }
 
   outlook = book.outlook(person, day)
@@ -120,7 +120,7 @@ fn compose(book: Book, person: Character, day: Day) -> Forecast {
     text.add(
       cited(
         "{capitalized(omen.topic().name)}: {saying(omen, day + person.birthday)}",
-        cite_omen(omen),
+        cite_omen(omen, book.names),
       )
     )
   }
@@ -131,6 +131,7 @@ fn compose(book: Book, person: Character, day: Day) -> Forecast {
     luck,
     heeded: outlook.heeded.map(omen => omen.influence()),
     text,
+    names: book.names,
   }
 }
 

@@ -3,6 +3,7 @@ import ./almanac { cite_omen, name_influence }
 import ./book { Account, Book, Character, Forecast }
 import ./calendar { Day }
 import ./lore { Topic }
+import ./names { Names }
 import ./omens { Influence, Luck, Omen, Weights }
 import ./prose { Refusal, citation_line, cited, columns, one_of, paragraph }
 
@@ -58,7 +59,7 @@ pub fn account_for(edit book: Book, report: Report) -> Text {
 
   forecast = open_forecast(book, report)
   culprit = overlooked(book.omens(report.person, report.day), forecast, report, book.weights)
-  text = explain(forecast, report, culprit, book.weights)
+  text = explain(forecast, report, culprit, book.weights, book.names)
   book.keep_account(Account {
     name: forecast.name,
     day: forecast.day,
@@ -89,11 +90,12 @@ fn open_forecast(book: Book, report: Report) -> Forecast {
 
 // Her forecast doesn't cite it, and it points the way things went.
 spec fn excuses_miss(omen: Omen, forecast: Forecast, outcome: Luck) -> Bool {
-  not forecast.text.contains(citation_line(cite_omen(omen))) and match (forecast.luck, outcome) {
-    (:bad, :mixed) | (:bad, :good) | (:mixed, :good) => omen.is_fair()
-    (:good, :mixed) | (:good, :bad) | (:mixed, :bad) => not omen.is_fair()
-    else => false
-  }
+  not forecast.text.contains(citation_line(cite_omen(omen, forecast.names)))
+    and match (forecast.luck, outcome) {
+      (:bad, :mixed) | (:bad, :good) | (:mixed, :good) => omen.is_fair()
+      (:good, :mixed) | (:good, :bad) | (:mixed, :bad) => not omen.is_fair()
+      else => false
+    }
 }
 
 spec fn only_heeded_kinds_fit(omens: [Omen], forecast: Forecast, outcome: Luck) -> Bool {
@@ -124,7 +126,7 @@ fn overlooked(omens: [Omen], forecast: Forecast, report: Report, weights: Weight
   // A planet that's retrograde and at home is cited for both, though she heeds only one.
   fitting = omens.filter(
     omen => omen.is_fair() == went_better
-      and not forecast.text.contains(citation_line(cite_omen(omen)))
+      and not forecast.text.contains(citation_line(cite_omen(omen, forecast.names)))
   )
 
   unheeded = fitting.filter(omen => not forecast.heeded.has(omen.influence()))
@@ -149,7 +151,13 @@ const excuses = """
   I did wonder at the time, and was too modest to say.
   """
 
-fn explain(forecast: Forecast, report: Report, culprit: Omen?, weights: Weights) -> Text {
+fn explain(
+  forecast: Forecast,
+  report: Report,
+  culprit: Omen?,
+  weights: Weights,
+  names: Names,
+) -> Text {
   story = if report.story.is_empty() { "." } else { ": \"{report.story}\"" }
   opening = paragraph(
     "I foretold {forecast.name} a {forecast.luck} day, and it was " + "{report.outcome}{story}"
@@ -172,10 +180,10 @@ fn explain(forecast: Forecast, report: Report, culprit: Omen?, weights: Weights)
     + cited(
       "{one_of(excuses, report.day + report.person.birthday)} I overlooked this, which "
         + "{if omen.is_fair() { "favored" } else { "threatened" }} matters of {omen.topic()}:",
-      cite_omen(omen),
+      cite_omen(omen, names),
     )
     + paragraph(
-      "{lesson} {name_influence(influence)}. I am raising the weight from {weight} to "
+      "{lesson} {name_influence(influence, names)}. I am raising the weight from {weight} to "
         + "{weight + 1}. The forecast stays as I wrote it.",
       indent: 2,
     )
@@ -199,9 +207,9 @@ pub fn history(book: Book, people: [Character]) -> Text {
   entries.map(((_, text)) => text).join("\n")
 }
 
-pub fn lessons(weights: Weights) -> Text {
+pub fn lessons(weights: Weights, names: Names) -> Text {
   influences = weights.misses.keys().sorted_by(influence => -weights.of(influence))
   if influences.is_empty() { return "Every influence still has a weight of 1.\n" }
   "The weights that I have learned, where everything else has 1:\n"
-    + columns(influences.map(each => ["{weights.of(each)}", name_influence(each)]), [:right])
+    + columns(influences.map(each => ["{weights.of(each)}", name_influence(each, names)]), [:right])
 }

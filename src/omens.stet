@@ -8,7 +8,8 @@ import ./sky { Position }
 // A transit is an angle from a body in the day's sky to one in the birth chart.
 pub type Omen = transit(Contact) | retrograde(Position) | at_home(Position)
 
-// A kind of omen, such as one planet's squares. This is what she gives a weight to.
+// A kind of omen, such as one planet's squares. This is what she gives a weight to. `body` is a
+// first name.
 pub data Influence { body: Text, manner: Manner }
 pub type Manner = angle(Aspect) | retrograde | at_home
 pub Influence is Json
