@@ -171,30 +171,32 @@ fn parse_fact(book: Book, words: [Str]) -> (Fact, Bool)? {
     ["after", _, ..] => (:after(date_or_today(book, words[1..])), true)
     ["before", _, ..] => (:before(date_or_today(book, words[1..])), true)
     [luck, "for", ..] => (:luck(character(book, words[2..]), try Luck.from_name(luck)), true)
-    else => parse_sky_fact(book.sky, words.filter(word => word is not "the" | "is"))
+    else => parse_sky_fact(book, words.filter(word => not is_filler(word)))
   }
 }
 
-fn parse_sky_fact(sky: Sky, words: [Str]) -> (Fact, Bool)? {
-  (body, predicate) = try split_body(sky, words)
+fn is_filler(word: Str) -> Bool { word is "the" | "is" }
+
+fn parse_sky_fact(book: Book, words: [Str]) -> (Fact, Bool)? {
+  (body, predicate) = try split_body(book, words)
   is_wanted = predicate.first() != "not"
   rest = if is_wanted { predicate } else { predicate[1..] }
   match rest {
     ["direct"] => (:retrograde(body), not is_wanted)
     ["retrograde"] => (:retrograde(body), is_wanted)
     ["at", "home"] => (:in_sign(body, body.home), is_wanted)
-    ["in", ..] => (:in_sign(body, try find_sign(sky, rest[1..].join(" "))), is_wanted)
+    ["in", ..] => (:in_sign(body, try find_sign(book.sky, rest[1..].join(" "))), is_wanted)
     [phase] if body.is_moon() => (:phase(body, try Phase.from_name(phase)), is_wanted)
     [aspect, ..] =>
-      (:angle(body, try Aspect.from_name(aspect), try find_body(sky, rest[1..])), is_wanted)
+      (:angle(body, try Aspect.from_name(aspect), try find_body(book, rest[1..])), is_wanted)
     else => none
   }
 }
 
 // Splits off the body that the words begin with. A title may take two of them.
-fn split_body(sky: Sky, words: [Str]) -> (Body, [Str])? {
+fn split_body(book: Book, words: [Str]) -> (Body, [Str])? {
   for length in [2, 1] {
-    if length <= words.size and find_body(sky, words[..length]) is some(body) {
+    if length <= words.size and find_body(book, words[..length]) is some(body) {
       return (body, words[length..])
     }
   }
@@ -202,14 +204,16 @@ fn split_body(sky: Sky, words: [Str]) -> (Body, [Str])? {
   none
 }
 
-// Takes a name, or a title without its "the". "sun" and "moon" work in any sky.
-fn find_body(sky: Sky, words: [Str]) -> Body? {
-  name = words.join(" ")
-  sky.bodies.first_where(
-    body => body.first_name.equals_no_case_ascii(name)
-      or body.figure.title.trim_prefix("the ").equals_no_case_ascii(name)
-      or (body.figure is :sun | :moon and body.figure.name == name)
-  )
+fn find_body(book: Book, words: [Str]) -> Body? {
+  phrase = words.join(" ")
+  book.sky.bodies.first_where(body => stands_for(book, phrase, body))
+}
+
+// It's the body's present name, or its title without "the". "sun" and "moon" work in any sky.
+pub fn stands_for(book: Book, phrase: Str, body: Body) -> Bool {
+  book.names.of(body.first_name).equals_no_case_ascii(phrase)
+    or body.figure.title.trim_prefix("the ").equals_no_case_ascii(phrase)
+    or (body.figure is :sun | :moon and body.figure.name.equals_no_case_ascii(phrase))
 }
 
 // Either "amber heron" or "heron" will do.

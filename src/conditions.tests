@@ -195,6 +195,25 @@ test "a title that no body in this sky has is never taken for another's" (seed: 
   }
 }
 
+test "a renamed body is read by its new name and its title, and no longer by its old name" {
+  var book = new_book(each(1, 7))
+  body = copy book.sky.bodies[each(0..7)]
+
+  // Most of these are also words of a condition, a title or a date.
+  name = each("Lunara", "Great", "dark", "Tax", "Hand", "Full", "at", "trine", "Good", "Tomorrow")
+  shapes = shapes_for(book, body)
+  meanings = shapes.map(shape => read(book, shape.replace("BODY", body.first_name))[0])
+  book.rename(body, name)
+  for index, shape in shapes {
+    expect read(book, shape.replace("BODY", body.first_name)) fails Refusal { .. }
+    for spelling in [name.upper_ascii(), name.lower_ascii(), "{body.figure.title}"] {
+      wording = shape.replace("BODY", spelling)
+      expect read(book, wording) == [Condition { ..meanings[index], wording }]
+      expect read(book, "starting {wording}", allows_starting: true)[0].fact == meanings[index].fact
+    }
+  }
+}
+
 test "the moon is the great one, even under a sky that has two" {
   book = new_book(1)
   expect read(book, "the moon full, Moon opposite sun").map(each => each.fact.bodies()[0].figure)
