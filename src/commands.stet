@@ -11,6 +11,7 @@ import ./parsing {
   character, characters, couple, date_or_today, new_name, report, split_date, split_quest, words_of,
 }
 import ./prose { Refusal, columns, paragraph }
+import ./renaming
 import ./temperament
 
 const help = """
@@ -19,6 +20,7 @@ const help = """
     sky [DATE]                where everything stands
     today [DATE]              tell or set the date in your story
     next [DAYS]               move on a day, or several
+    rename BODY to NAME       give the sun, a moon or a planet a new name
   Your characters
     born NAME DATE            enter a birthday, or correct one
     people                    list them
@@ -110,6 +112,7 @@ fn obey(edit book: Book, words: [Str]) -> Text {
     "sky" => almanac.describe_day(book.sky, book.names, date_or_today(book, rest))
     "today" => set_today(edit book, date_or_today(book, rest))
     "next" => set_today(edit book, days_later(book.today, rest))
+    "rename" => renaming.rename(edit book, rest)
     "born" => enter_birthday(edit book, rest)
     "people" => list_people(book)
     "forget" => forget(edit book, character(book, rest))

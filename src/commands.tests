@@ -38,6 +38,11 @@ test "help lists the searches for a stretch" {
   expect tell(edit book, "help").contains("\n  {each("best", "worst")} N days of TOPIC for NAME ")
 }
 
+test "help lists rename" {
+  var book = new_book()
+  expect tell(edit book, "help").contains("\n  rename BODY to NAME ")
+}
+
 test "any bytes get a reply" (line: List<u8>) {
   var book = new_book()
   expect respond(edit book, line) != "" or unicode.trim(line.utf8_lossy()) == ""

@@ -175,7 +175,7 @@ fn parse_fact(book: Book, words: [Str]) -> (Fact, Bool)? {
   }
 }
 
-fn is_filler(word: Str) -> Bool { word is "the" | "is" }
+fn is_filler(word: Str) -> Bool { word.lower_ascii() is "the" | "is" }
 
 fn parse_sky_fact(book: Book, words: [Str]) -> (Fact, Bool)? {
   (body, predicate) = try split_body(book, words)
@@ -202,6 +202,11 @@ fn split_body(book: Book, words: [Str]) -> (Body, [Str])? {
   }
 
   none
+}
+
+// Reads words that are just a body, as they would be read in a condition.
+pub fn read_body(book: Book, words: [Str]) -> Body? {
+  find_body(book, words.filter(word => not is_filler(word)))
 }
 
 fn find_body(book: Book, words: [Str]) -> Body? {
