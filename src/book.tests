@@ -52,3 +52,17 @@ test "a stretch counts an old book's forecasts as she wrote them" {
 
     """
 }
+
+test "an old book's bodies can be renamed, and keep their lessons and their marks" {
+  var book = json.decode_saved<Book>(learned_book)
+  line = "worst 4 days of wealth for Mira when starting tomorrow"
+  stretch = tell(edit book, line)
+  history = tell(edit book, "history")
+
+  // Two of them trade names.
+  _ = tell(edit book, "rename Falai to Spare\nrename Thesoth to Falai\nrename Spare to Thesoth")
+  book = json.decode_saved<Book>(json.encode(book))
+  expect tell(edit book, "lessons").lines()[1..] == ["  2  Thesoth's trines"]
+  expect tell(edit book, line) == stretch
+  expect tell(edit book, "history") == history
+}

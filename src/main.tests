@@ -48,6 +48,18 @@ test "two people who consult her at once lose nothing" with scenarios {
   })
 }
 
+test "two people who rename at once can't give two bodies one name" with scenarios {
+  with_tool(() => {
+    _ = run_command("--seed 7")
+    check_concurrent(
+      "",
+      "",
+      first_input: "rename sun to Eye\n",
+      second_input: "rename moon to EYE\n",
+    )
+  })
+}
+
 test "what can't be saved isn't shown" with scenarios {
   with_tool(() => {
     _ = run_command("--seed 7", input: "born Mira 974-3-17\nforecast\n")
@@ -60,6 +72,7 @@ test "what can't be saved isn't shown" with scenarios {
       "danger Mira",
       "best 2 days of love for Mira",
       "happened Mira bad",
+      "rename moon to Lunara",
     )
     refused = run_command("", input: "{line}\n")
     expect refused.exit_code == 1 and refused.stdout == greeting
@@ -72,6 +85,7 @@ test "a session for each line prints just what one book in memory would reply" w
     born Mira 974-3-17
     born Tobin 971-11-2
     forecast
+    rename Orrara to Mammon
     happened Mira bad
     wedding Mira and Tobin
     danger Tobin

@@ -162,3 +162,200 @@ test "a body is taken as a condition takes it" {
   expect tell(edit book, "Rename {body} To Lunara")
     == "Haliel, the great moon, is now called Lunara.\n"
 }
+
+test "the world, a chart, a match and a wedding all have the new names" {
+  var book = new_book(7)
+  expect session(edit book, """
+    born Mira 974-3-17
+    born Tobin 971-11-2
+    RENAME quileth TO Evenstar
+    rename sun to Sun
+    rename Tax Collector to Abcdefghijklmnopqrst
+    world
+    chart Mira
+    match Mira and Tobin
+    wedding Mira and Tobin
+    """)
+    == """
+      Entered: Mira, born 17 Seedwake 974 under the Laughing Key.
+
+      Entered: Tobin, born 2 Mistmarch 971 under the Salt Loom.
+
+      Quileth, the Bride, is now called Evenstar.
+
+      Ishara, the sun, is now called Sun.
+
+      Orrara, the Tax Collector, is now called Abcdefghijklmnopqrst.
+
+      The lights above Peloth (seed 7):
+        Sun                   the sun            rules health   goes round in 360 days
+        Haliel                the great moon     rules travel   goes round in 32 days
+        Druara                the Wrecker        rules travel   stays near the sun
+        Eskai                 the Butcher        rules battle   stays near the sun
+        Abcdefghijklmnopqrst  the Tax Collector  rules wealth   goes round in 1,322 days
+        Evenstar              the Bride          rules love     goes round in 2,420 days
+        Ulmoth                the Gravedigger    rules health   goes round in 4,078 days
+        Falion                the Whisperer      rules secrets  goes round in 9,599 days
+      Its constellations:
+        the Amber Heron     0° to 23°     tide   home of Haliel
+        the Silver Bell     24° to 51°    gale
+        the Laughing Key    52° to 91°    gale
+        the Crooked Moth    92° to 113°   ember
+        the Iron Mask       114° to 149°  gale
+        the Sleeping Anvil  150° to 172°  ember
+        the Drowned Well    173° to 203°  tide
+        the Blind Hive      204° to 244°  stone  home of Abcdefghijklmnopqrst
+        the Lost Eel        245° to 277°  tide   home of Evenstar
+        the Salt Loom       278° to 306°  stone  home of Eskai
+        the Winter Fox      307° to 328°  ember  home of Druara, Falion
+        the Glass Crown     329° to 359°  ember  home of Sun, Ulmoth
+      Its months, of 30 days each:
+        Frostwane (1)  Thawrise (2)    Seedwake (3)    Rainwake (4)
+        Bloomwake (5)  Brightfall (6)  Haymere (7)     Goldfall (8)
+        Reaprise (9)   Rusttide (10)   Mistmarch (11)  Nightmarch (12)
+
+      The birth chart of Mira, 17 Seedwake 974:
+        Sun                   the sun             76°  in the Laughing Key
+        Haliel                the great moon     201°  in the Drowned Well    waxing
+        Druara                the Wrecker         58°  in the Laughing Key
+        Eskai                 the Butcher         28°  in the Silver Bell
+        Abcdefghijklmnopqrst  the Tax Collector  162°  in the Sleeping Anvil
+        Evenstar              the Bride           29°  in the Silver Bell
+        Ulmoth                the Gravedigger    123°  in the Iron Mask
+        Falion                the Whisperer      102°  in the Crooked Moth
+      Temperament:
+        Mira is ingenious, but no respecter of locks.
+          (Sun at 76° is in the Laughing Key)
+        In private, Mira longs to be asked the right question.
+          (Haliel at 201° is in the Drowned Well)
+        This is someone who lives on talk, news and open doors.
+          (in gale constellations: Sun, Druara, Eskai, Evenstar, Ulmoth)
+        A fear of want finds a quiet ally in suspicion.
+          (Abcdefghijklmnopqrst at 162° is sextile Falion at 102°)
+        A hot temper and tenderness are one and the same feeling.
+          (Eskai at 28° is conjunct Evenstar at 29°)
+        A fear of want is forever tripping over pride.
+          (Abcdefghijklmnopqrst at 162° is square Sun at 76°)
+
+      Mira and Tobin: a workable match, if both will work.
+        Gale howls and stone waits, and each thinks it is winning.
+          (Mira's Sun at 76° is in the Laughing Key)
+          (Tobin's Sun at 301° is in the Salt Loom)
+      What binds them:
+        Homesickness in Mira makes room for tenderness in Tobin.
+          (Mira's Haliel at 201° is sextile Tobin's Evenstar at 261°)
+        Pride in Mira is just what recklessness in Tobin needs.
+          (Mira's Sun at 76° is trine Tobin's Druara at 315°)
+      What divides them:
+        Melancholy in Mira and homesickness in Tobin pull opposite ways.
+          (Mira's Ulmoth at 123° is opposite Tobin's Haliel at 302°)
+        Tenderness in Mira grates on pride in Tobin.
+          (Mira's Evenstar at 29° is square Tobin's Sun at 301°)
+
+      The best wedding day for Mira and Tobin is 17 Mistmarch 1000.
+        It meets every condition: good for Mira, good for Tobin, Evenstar direct.
+          (Evenstar at 356° is in the Glass Crown)
+
+      Mira, 17 Mistmarch 1000: a good day.
+        Travel: The long way round is the quick way today.
+          (Haliel at 201° is conjunct birth Haliel at 201°)
+        Health: An old ache packs its things and leaves.
+          (Sun at 316° is trine birth Sun at 76°)
+        Wealth: A debt that you had given up on comes walking up the path.
+          (Falion at 102° is sextile birth Abcdefghijklmnopqrst at 162°)
+
+      Tobin, 17 Mistmarch 1000: a good day.
+        Love: A small gift will be kept for years.
+          (Haliel at 201° is sextile birth Evenstar at 261°)
+        Travel: A pass that was closed is open.
+          (Sun at 316° is conjunct birth Druara at 315°)
+        Secrets: What you have hidden stays hidden.
+          (Druara at 311° is trine birth Falion at 69°)
+
+      """
+}
+
+test "a lesson follows a body to its new name" {
+  var book = new_book(7)
+  expect session(edit book, """
+    born Mira 974-3-17
+    forecast Mira
+    happened Mira bad travel: the ferry sank
+    rename Orrara to Mammon
+    lessons
+    forecast Mira 1000-1-4
+    """)
+    == """
+      Entered: Mira, born 17 Seedwake 974 under the Laughing Key.
+
+      Mira, 1 Frostwane 1000: a mixed day.
+        Health: Cold water and an early start will make you new.
+          (Haliel at 246° is trine birth Ulmoth at 123°)
+        Travel: The guide has never been there either.
+          (Quileth at 328° is square birth Druara at 58°)
+        Love: A small gift will be kept for years.
+          (Falion at 89° is sextile birth Quileth at 29°)
+
+      I foretold Mira a mixed day, and it was bad: "the ferry sank"
+        I did wonder at the time, and was too modest to say. I overlooked this,
+        which threatened matters of travel:
+          (Orrara at 204° is conjunct birth Haliel at 201°)
+        I had never thought much of Orrara's conjunctions. I am raising the weight
+        from 1 to 2. The forecast stays as I wrote it.
+
+      Orrara, the Tax Collector, is now called Mammon.
+
+      The weights that I have learned, where everything else has 1:
+        2  Mammon's conjunctions
+
+      Mira, 4 Frostwane 1000: a mixed day.
+        Travel: Something with hooves has plans of its own.
+          (Mammon at 203° is conjunct birth Haliel at 201°)
+        Health: The bitter remedy works.
+          (Ishara at 3° is trine birth Ulmoth at 123°)
+        Wealth: The dullest thing on the stall is the one to buy.
+          (Haliel at 279° is trine birth Mammon at 162°)
+
+      """
+}
+
+test "a lesson is learned under a new name" {
+  var book = new_book(12)
+  expect session(edit book, """
+    born Mira 974-3-17
+    rename the dark moon to Umbra
+    rename Umbra to moon
+    today 1000-1-9
+    forecast Mira
+    happened Mira bad
+    lessons
+    """)
+    == """
+      Entered: Mira, born 17 Seedmere 974 under the Sleeping Lantern.
+
+      Thesoth, the dark moon, is now called Umbra.
+
+      "moon" already means something else to me.
+
+      Today is 9 Frostwake 1000.
+
+      Mira, 9 Frostwake 1000: a mixed day.
+        Secrets: The wall is thinner than it looks.
+          (Umbra at 11° is conjunct birth Umbra at 11°)
+        Love: Someone has been rehearsing what to say to you. Let them finish.
+          (Ishoth at 159° is sextile birth Falai at 100°)
+        Battle: Your enemy has slept badly.
+          (Orrira at 19° is sextile birth Orrira at 78°)
+
+      I foretold Mira a mixed day, and it was bad.
+        Ah. There was a thumbprint on the lens. I overlooked this, which threatened
+        matters of love:
+          (Umbra at 11° is square birth Falai at 100°)
+        I had never thought much of Umbra's squares. I am raising the weight from 1
+        to 2. The forecast stays as I wrote it.
+
+      The weights that I have learned, where everything else has 1:
+        2  Umbra's squares
+
+      """
+}
