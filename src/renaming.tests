@@ -1,4 +1,7 @@
+import ./conditions { split_conditions }
 import ./helpers { new_book, tell }
+import ./lore { Topic }
+import ./omens { Luck }
 
 // Her replies to the lines, with a blank line between each and the next.
 fn session(edit book: Book, lines: Str) -> Text {
@@ -358,4 +361,78 @@ test "a lesson is learned under a new name" {
         2  Umbra's squares
 
       """
+}
+
+// Asks to give one of the bodies a word that is, was or could be some body's name or title.
+data Attempt { body: u8, word: u8, is_shouted: Bool }
+
+fn words_to_try(book: Book) -> List<Text> {
+  others: List<Text> = ["Lunara", "X", "Sun", "Moon", "Bride", "Piper", "Great", "Birth"]
+  book.sky.bodies.map(body => body.first_name) + others
+}
+
+// Returns the body, and the name that she gave it unless she refused.
+fn Attempt.make(self, edit book: Book) -> (Body, Text?) {
+  body = book.sky.bodies[Int(@body) % book.sky.bodies.size]
+  words = words_to_try(book)
+  word = words[Int(@word) % words.size]
+  name = if @is_shouted { word.upper_ascii() } else { word }
+  reply = tell(edit book, "rename {body.figure.title} to {name}")
+  (body, if reply.ends_with(" is now called {name}.\n") { name } else { none })
+}
+
+fn body_meant(book: Book, phrase: Str) -> Body? {
+  line = "when {phrase} direct"
+  conditions = split_conditions(book, line.words().list()).1 catch _ { return none }
+  conditions[0].fact.bodies()[0]
+}
+
+test "after any renamings, each word means the one body that a plain list says it does" (
+  seed: Int,
+  attempts: [Attempt; 24],
+) {
+  var book = new_book(seed)
+  var titles =
+    Map.of(book.sky.bodies, body => (body.figure.title.trim_prefix("the ").lower_ascii(), body))
+  titles["moon"] = book.sky.bodies[1]
+  var named = Map.of(book.sky.bodies, body => (body.first_name.lower_ascii(), body))
+  words = words_to_try(book).map(word => word.lower_ascii())
+  for attempt in attempts {
+    (body, given) = attempt.make(edit book)
+    wanted = words[Int(attempt.word) % words.size]
+    expect (given is not none) == ((named.get(wanted) else titles.get(wanted) else body) == body)
+    if given is not none {
+      named.retain((_, holder) => holder != body)
+      named[wanted] = body
+    }
+
+    for word in words {
+      expect body_meant(book, word) == (named.get(word) else titles.get(word))
+    }
+
+    for title, holder in titles { expect body_meant(book, title) == holder }
+  }
+}
+
+test "renaming at any point changes no verdict, mark, lesson or recommendation" (
+  seed: Int,
+  days: [(Attempt, Attempt, Luck, Topic); 8],
+) {
+  var plain = new_book(seed)
+  _ = tell(edit plain, "born Mira 974-3-17")
+  var renamed = copy plain
+  for (before_forecast, before_report, outcome, topic) in days {
+    _ = before_forecast.make(edit renamed)
+    forecast = tell(edit renamed, "forecast Mira")
+    _ = before_report.make(edit renamed)
+    expect tell(edit renamed, "forecast Mira") == forecast
+    _ = tell(edit renamed, "happened Mira {outcome} {topic}\nnext")
+    _ = tell(edit plain, "forecast Mira\nhappened Mira {outcome} {topic}\nnext")
+    expect renamed.weights == plain.weights
+  }
+
+  stretch = "today 999-12-30\nbest 12 days of {days[0].3} for Mira when starting tomorrow"
+  expect tell(edit renamed, stretch) == tell(edit plain, stretch)
+  lucky = "lucky Mira when moon at home"
+  expect tell(edit renamed, lucky).lines()[0] == tell(edit plain, lucky).lines()[0]
 }
