@@ -4,7 +4,7 @@ import ./almanac
 import ./book { Book, Character }
 import ./calendar { Day }
 import ./compatibility
-import ./conditions { split_conditions }
+import ./conditions { is_unambiguous, split_conditions }
 import ./forecasts
 import ./hindsight
 import ./parsing {
@@ -73,6 +73,7 @@ pub fn is_farewell(line: [u8]) -> Bool {
 
 pub fn respond(edit book: Book, line: [u8]) -> Text {
   claim book.follows(old book)
+  claim if is_unambiguous(old book) { is_unambiguous(book) }
 
   // Only a report of what happened can change a weight.
   claim never uses Book.keep_account except [hindsight.account_for]

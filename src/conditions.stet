@@ -210,6 +210,8 @@ pub fn read_body(book: Book, words: [Str]) -> Body? {
 }
 
 fn find_body(book: Book, words: [Str]) -> Body? {
+  claim if result is some(body) { book.sky.bodies.has(body) }
+
   phrase = words.join(" ")
   book.sky.bodies.first_where(body => stands_for(book, phrase, body))
 }
@@ -219,6 +221,26 @@ pub fn stands_for(book: Book, phrase: Str, body: Body) -> Bool {
   book.names.of(body.first_name).equals_no_case_ascii(phrase)
     or body.figure.title.trim_prefix("the ").equals_no_case_ascii(phrase)
     or (body.figure is :sun | :moon and body.figure.name.equals_no_case_ascii(phrase))
+}
+
+// Letter case makes no difference to what a phrase stands for.
+pub proof fn ignores_case(book: Book, phrase: Str, respelled: Str, body: Body) {
+  require respelled.equals_no_case_ascii(phrase)
+
+  claim stands_for(book, respelled, body) == stands_for(book, phrase, body)
+}
+
+// Nothing that can be typed stands for two bodies. Their first names have to differ too, or
+// renaming one would rename both.
+pub spec fn is_unambiguous(book: Book) -> Bool {
+  every one in book.sky.bodies {
+    every other in book.sky.bodies {
+      one == other
+        or (one.first_name != other.first_name and every phrase: Text {
+          not (stands_for(book, phrase, one) and stands_for(book, phrase, other))
+        })
+    }
+  }
 }
 
 // Either "amber heron" or "heron" will do.

@@ -35,3 +35,13 @@ test "a moon goes through its phases in order" {
   expect phases.size >= 4
   expect "new waxing full waning ".repeat(3).contains(phases.join(" "))
 }
+
+// It's proved that no command makes a phrase stand for two bodies. This is where that starts.
+test "no name or title in a new sky belongs to two bodies, in any letter case" (seed: Seed) {
+  phrases = create_sky(seed).bodies.flat_map(body => [
+    body.first_name.lower_ascii(),
+    body.figure.title.trim_prefix("the ").lower_ascii(),
+  ])
+
+  expect Set.of(phrases + ["moon"]).size == phrases.size + 1
+}

@@ -73,6 +73,12 @@ pub proof fn prospect_is_settled(
 
   claim later.forecast_for(person.name, day) == book.forecast_for(person.name, day)
   claim prospect(later, person, day, topic) == prospect(book, person, day, topic)
+
+  if book.forecast_for(person.name, day) is some(kept)
+      and later.forecast_for(person.name, day) is some(same) {
+    prove every body: Text { same.names.of(body) == kept.names.of(body) }
+    prove every omen: Omen { cite_omen(omen, same.names) == cite_omen(omen, kept.names) }
+  }
 }
 
 // A forecast doesn't record its omens, and her weights may have changed since, so this finds them
@@ -105,6 +111,7 @@ fn compose(book: Book, person: Character, day: Day) -> Forecast {
   claim result.heeded == book.outlook(person, day).heeded.map(omen => omen.influence())
 
   // Each omen that she went by is cited, so she can't say later that she overlooked it.
+  claim result.names == book.names
   claim every omen in book.outlook(person, day).heeded {
     result.text.contains(citation_line(cite_omen(omen, result.names)))
   }

@@ -1,6 +1,7 @@
 // Gives a body the name that the user has chosen.
-import ./book { Book }
-import ./conditions { read_body, stands_for }
+import ./book { Book, Character }
+import ./calendar { Day }
+import ./conditions { ignores_case, is_unambiguous, read_body, stands_for }
 import ./prose { Refusal, paragraph }
 import ./sky { Body }
 
@@ -13,6 +14,15 @@ const reserved_words: List<Text> = [
 
 // Reads "BODY to NAME".
 pub fn rename(edit book: Book, words: [Str]) -> Text {
+  claim if fails { identical(book, old book) }
+  claim if is_unambiguous(old book) { is_unambiguous(book) }
+
+  // A name has no bearing on the sky, on what she has learned, or on anyone's luck.
+  claim book.sky == (old book).sky and identical(book.weights, (old book).weights)
+  claim every person: Character {
+    every day: Day { book.luck(person, day) == (old book).luck(person, day) }
+  }
+
   (subject, name) = split_at_to(words) else fail Refusal {
     message: "Give a body and its new name, as in: rename the great moon to Lunara",
   }
@@ -31,6 +41,22 @@ fn split_at_to(words: [Str]) -> ([Str], [Str])? {
 }
 
 fn give_name(edit book: Book, body: Body, name: Str) -> Text {
+  claim succeeds
+    == (1 <= name.size <= 20
+      and every byte in name.bytes { byte is 'A'..='Z' | 'a'..='z' }
+      and every word in reserved_words { not word.equals_no_case_ascii(name) }
+      and every other in (old book).sky.bodies {
+        other == body or not stands_for(old book, name, other)
+      })
+
+  claim if is_unambiguous(old book) and (old book).sky.bodies.has(body) { is_unambiguous(book) }
+
+  // This body gets the name as it was typed, and the others keep theirs.
+  claim if succeeds { book.names.of(body.first_name) == name }
+  claim every other: Text {
+    other == body.first_name or book.names.of(other) == (old book).names.of(other)
+  }
+
   if not (1 <= name.size <= max_letters and name.bytes.all(byte => byte.is_letter())) {
     fail Refusal {
       message: "A body's name is one word of 1 to {max_letters} letters, from A to Z.",
@@ -39,6 +65,15 @@ fn give_name(edit book: Book, body: Body, name: Str) -> Text {
 
   if is_taken(book, body, name) {
     fail Refusal { message: "\"{name}\" already means something else to me." }
+  }
+
+  // No other body answers to the name, so none does to another spelling of it.
+  prove every other in book.sky.bodies {
+    every phrase: Text {
+      if other != body and name.equals_no_case_ascii(phrase) { not stands_for(book, phrase, other) }
+    }
+  } by {
+    ignores_case(book, phrase, name, other)
   }
 
   reply = paragraph("{book.names.of(body.first_name)}, {body.figure.title}, is now called {name}.")
