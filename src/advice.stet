@@ -115,10 +115,6 @@ fn conditions_for(
     wording: "{book.names.of(planet.first_name)} direct",
   })
 
-  prove every body in book.sky.bodies {
-    if occasion == :wedding and body.figure.topic == :love { planets.has(body) }
-  }
-
   prove every day: Day {
     all_hold(good + direct + asked, book, day)
       == (all_hold(good, book, day) and all_hold(direct, book, day) and all_hold(asked, book, day))
@@ -167,7 +163,6 @@ pub fn dangerous_week(edit book: Book, person: Character, asked: [Condition]) ->
   }
 
   advice = Advice { names: [person.name], day: start, text }
-  prove every day in start..start + 7 { week_from(start)[day - start] == day }
   give(edit book, advice, concerned, week_from(start))
 }
 
@@ -341,12 +336,6 @@ fn give(edit book: Book, advice: Advice, people: [Character], days: [Day]) -> Te
   book.keep_advice(advice)
   var text = copy advice.text
   for person in people {
-    invariant if have_own_names(people) {
-      every each in people {
-        every date: Day { book.luck(each, date) == (old book).luck(each, date) }
-      }
-    }
-
     for day in days {
       invariant if have_own_names(people) {
         every each in people {

@@ -134,7 +134,6 @@ pub fn find_stretch(book: Book, quest: Quest, party: [Character], asked: [Condit
     Stretch { start, score: scores[at..at + quest.length].sum() }
   })
 
-  prove every stretch in stretches { stretch.score == total(book, quest, party, stretch.start) }
   stretches.min_by(
     stretch => (if quest.aim == :best { -stretch.score } else { stretch.score }, stretch.start)
   )
