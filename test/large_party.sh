@@ -17,3 +17,10 @@ sed -n '/^The best time/,$p' again | diff first -
 echo history | "$PROGRAM" > history
 test "$(grep -c '^Guard.* day\.$' history)" = 3000
 test "$(grep -c '^The best time' history)" = 1
+
+# Every body gets the longest name, and she still reads the same answer from what she kept.
+echo world | "$PROGRAM" | awk '/ rules /{ print "rename", $1, "to", substr($1 "xxxxxxxxxxxxxxxxxxxx", 1, 20) }' > renamings
+test "$("$PROGRAM" < renamings | grep -c 'is now called')" = "$(grep -c . renamings)"
+echo "best 30 days of travel for $party when starting moon full" | "$PROGRAM" > renamed
+sed -n '/^The best time/,$p' renamed | diff first -
+echo history | "$PROGRAM" | diff history -
