@@ -41,3 +41,41 @@ with `--seed 7` and `born Mira 974-3-17`.
 6. **Searches for a crowd slow down as the book grows.** For 1,000 people, a 30-day `best` took 7 s.
    A `worst` after it took 49 s, and a `lucky` after that 75 s. For 100 of them, `best` then took
    8 s. I don't count it as a bug, since no real party is that large.
+
+## 2027-01-09, at 1227b09
+**No bug found.** The code is the same as at the review above, so I looked where that one didn't.
+
+### What I tried
+- 20 books that were written by up to five earlier versions in turn. Each reads the same now, and
+  has the same history after its bodies trade names. All 10,800 cells of their `best` tables agree
+  with the words of her forecasts.
+- Charts and matches under 500 skies, with twins and years up to the calendar's ends. All 76,000
+  citations agree with `sky` and `world`, and no match's verdict depends on who is named first.
+  Under 40 skies, a planet's degree went back only when she called it retrograde, over two years.
+- 900 searches by `lucky`, `wedding` and `danger`, against a separate model, with lessons and kept
+  forecasts between them. Each named the very day or week that ranks first.
+- Ten campaigns of 720 reports each. Lessons left everyone at least 49 good days in the coming year.
+- 150 sessions ended by a signal at a random moment, which lost no forecast that had been shown. A
+  save that fails for lack of room leaves the book as it was, and a private book stays private.
+- A real terminal, a program that waits for each reply, the largest and smallest seeds, odd paths,
+  a file that isn't a book, and names in other alphabets.
+- A year of daily forecasts for 100 people, which took 15 s. A search of that book took 0.2 s.
+
+### For the owner to decide
+These are in addition to the six above. Each starts from a new book with `--seed 7` and `born Mira
+974-3-17`.
+
+1. **A lesson can move a wedding, and she doesn't say so.** Say `born Tobin 971-11-2` and `wedding
+   Mira and Tobin`, which gives 17 Mistmarch. After `forecast Mira` and `happened Mira good`, the
+   same search gives 23 Mistmarch. Both days still meet every condition, but `history` calls each
+   "the best wedding day", in order of those dates, and doesn't say which she named last.
+2. **A mistyped book's name starts a new book, without a word.** Open campain.json for campaign.json
+   with the same `--seed`, and the greeting names the same world, but she knows nobody. What you
+   enter then goes in the wrong book. Should the greeting say that a book is new?
+3. **A name that looks the same to you may not be the same to her.** Letter case follows Unicode's
+   default rules, which don't fit Turkish: she doesn't know Işık as IŞIK, and `born İpek` and `born
+   ipek` enter two people. D'Arcy and D’Arcy, with a curly apostrophe, differ too. But Weiß and Weiss
+   are one person, so entering the second "corrects" the first.
+4. **A small word before a date becomes part of the name.** `born Mira on 18 Seedwake 974` enters a
+   second person, "Mira on", and leaves Mira's birthday as it was. Her reply is easy to misread:
+   "Entered: Mira on, born 18 Seedwake 974".
