@@ -9,6 +9,13 @@ pub fn tell(edit book: Book, lines: Str) -> Text {
   reply
 }
 
+// Her replies to the lines, with a blank line between each and the next.
+pub fn session(edit book: Book, lines: Str) -> Text {
+  var replies = List<Text>()
+  for line in lines.lines() { replies.push(tell(edit book, line)) }
+  replies.join("\n")
+}
+
 pub fn new_book(seed: Int = 7) -> Book { Book.new(creation.create_sky(seed)) }
 
 // The text on one line, with single spaces.

@@ -1,14 +1,7 @@
 import ./conditions { split_conditions }
-import ./helpers { new_book, tell }
+import ./helpers { new_book, session, tell }
 import ./lore { Topic }
 import ./omens { Luck }
-
-// Her replies to the lines, with a blank line between each and the next.
-fn session(edit book: Book, lines: Str) -> Text {
-  var replies = List<Text>()
-  for line in lines.lines() { replies.push(tell(edit book, line)) }
-  replies.join("\n")
-}
 
 test "she uses and takes the new name, and no longer takes the old one" {
   var book = new_book(7)
