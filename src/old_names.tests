@@ -1,5 +1,8 @@
 // A forecast keeps the names that it was written with, so she has to say what they mean now.
-import ./helpers { new_book, session }
+import json
+import ./book { Book }
+import ./helpers { new_book, session, tell }
+import ./renaming { Attempt }
 
 test "a forecast is followed by the new names of the bodies that it cites, while they differ" {
   var book = new_book(7)
@@ -199,4 +202,77 @@ test "only a cited body gets a line, which goes from its name there to its name 
         Mammon, the Tax Collector, is now called Levy.
 
       """
+}
+
+// Each body's name and title, as `world` lists them.
+fn listed_bodies(book: Book) -> List<(Text, Text)> {
+  var scratch = copy book, bodies = List<(Text, Text)>()
+  for row in tell(edit scratch, "world").lines() {
+    (start, some(_)) = row.cut_text(" rules ") else continue
+    (name, some(title)) = start.trim().cut(' ') else panic("can't read {row}")
+    bodies.push((name, title.trim()))
+  }
+
+  bodies
+}
+
+// The word before each "at 12°" in the text.
+fn cited_names(text: Str) -> List<Text> {
+  words = text.words().list()
+  var names = List<Text>()
+  for index, word in words {
+    if word.contains("°") { names.push(words[index - 2].trim_prefix("(")) }
+  }
+
+  names
+}
+
+// What should follow a forecast, going by its words and by what `world` said then and says now.
+fn owed_lines(text: Str, then: [(Text, Text)], now: [(Text, Text)]) -> Text {
+  var lines = ""
+  for index, (name, title) in then {
+    if cited_names(text).has(name) and now[index].0 != name {
+      lines.add("  {name}, {title}, is now called {now[index].0}.\n")
+    }
+  }
+
+  lines
+}
+
+table Step | line: Str {
+  next     | "next"
+  forecast | "forecast Mira"
+  everyone | "forecast tomorrow"
+  report   | "happened Mira bad"
+  lucky    | "lucky Mira when before 1000-1-20, not bad for Tobin"
+  wedding  | "wedding Mira and Tobin when before 1000-2-20"
+  danger   | "danger Tobin when before 1000-2-20"
+  best     | "best 3 days of love for Mira when starting tomorrow"
+  history  | "history Tobin"
+}
+
+test "wherever a forecast is printed, its words are followed by just the lines that it's owed" (
+  seed: Int,
+  steps: [(Attempt, Step); 12],
+) {
+  var book = new_book(seed), listed_then = List<List<(Text, Text)>>()
+  _ = tell(edit book, "born Mira 974-3-17\nborn Tobin 971-11-2")
+  for (attempt, step) in steps {
+    _ = attempt.make(edit book)
+    now = listed_bodies(book)
+    replies = session(edit book, "{step.line}\nhistory")
+    listed_then.grow_to(book.forecasts.size, now)
+
+    var owed_count = 0
+    for index, kept in book.forecasts {
+      owed = owed_lines(kept.text, listed_then[index], now)
+      printings = replies.count(kept.text.lines()[0])
+      expect printings >= 1 and replies.count(kept.text + owed) == printings
+      owed_count += printings * owed.lines().size
+    }
+
+    expect replies.count("is now called") == owed_count
+  }
+
+  expect not json.encode(book).contains("is now called")
 }

@@ -357,7 +357,7 @@ test "a lesson is learned under a new name" {
 }
 
 // Asks to give one of the bodies a word that is, was or could be some body's name or title.
-data Attempt { body: u8, word: u8, is_shouted: Bool }
+pub data Attempt { body: u8, word: u8, is_shouted: Bool }
 
 fn words_to_try(book: Book) -> List<Text> {
   others: List<Text> = ["Lunara", "X", "Sun", "Moon", "Bride", "Piper", "Great", "Birth"]
@@ -365,7 +365,7 @@ fn words_to_try(book: Book) -> List<Text> {
 }
 
 // Returns the body, and the name that she gave it unless she refused.
-fn Attempt.make(self, edit book: Book) -> (Body, Text?) {
+pub fn Attempt.make(self, edit book: Book) -> (Body, Text?) {
   body = book.sky.bodies[Int(@body) % book.sky.bodies.size]
   words = words_to_try(book)
   word = words[Int(@word) % words.size]
