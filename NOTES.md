@@ -24,6 +24,7 @@ None.
 10. Under any name, a body has the same orbit, title and home, and the weights that she has learned
     for it.
 11. A word in a condition never stands for two bodies.
+12. Every body that a forecast cites is under its present name, or she says what it's called now.
 
 ## Other rules that a user would notice
 - In every world, a year has 12 months of 30 days. Each world has its own names for them.
@@ -75,6 +76,9 @@ None.
 - A forecast, a recommendation or an account that's in the book keeps the names that it was written
   with, even when she reads it out again. Its citations go on meaning the bodies that had those
   names then, so renaming changes no mark, and nothing that she may blame.
+- Wherever she prints a forecast, each body that it cites gets one line after it if its name now
+  differs from the name there, even just in letter case. The lines are indented two spaces, in the
+  order of `world`, and come before any account of that day. They aren't saved.
 - A birth chart reads each angle from the body whose present name sorts first, with capitals before
   small letters. So renaming can turn such a line around, or change which of two equally close
   angles she reads.

@@ -99,6 +99,10 @@ pub fn name_influence(influence: Influence, names: Names) -> Text {
   }
 }
 
+pub fn describe_renaming(body: Body, old_name: Str, new_name: Str) -> Text {
+  "{old_name}, {body.figure.title}, is now called {new_name}."
+}
+
 fn body_at(position: Position, names: Names) -> Text {
   "{names.of(position.body.first_name)} at {position.degree}°"
 }

@@ -1,4 +1,4 @@
-import ./helpers { new_book, tell }
+import ./helpers { as_written, new_book, tell }
 
 // A book that an earlier version saved, and what that version replied to each line after a "> ". On
 // those dates, each body is at home, each planet is retrograde and both moons show every phase.
@@ -64,5 +64,11 @@ test "an old book's bodies can be renamed, and keep their lessons and their mark
   book = json.decode_saved<Book>(json.encode(book))
   expect tell(edit book, "lessons").lines()[1..] == ["  2  Thesoth's trines"]
   expect tell(edit book, line) == stretch
-  expect tell(edit book, "history") == history
+  expect as_written(tell(edit book, "history")) == history
+  expect tell(edit book, "history").contains("""
+        (Orrira at 19° is sextile birth Orrira at 78°)
+      Thesoth, the dark moon, is now called Falai.
+      Falai, the Bride, is now called Thesoth.
+    I foretold Mira a mixed day, and it was good.
+    """)
 }

@@ -1,5 +1,5 @@
 // Composes daily forecasts.
-import ./almanac { cite_omen }
+import ./almanac { cite_omen, describe_renaming }
 import ./book { Book, Character, Forecast }
 import ./calendar { Day }
 import ./lore { Topic }
@@ -11,11 +11,11 @@ pub fn forecast(edit book: Book, person: Character, day: Day) -> Text {
   claim book.follows(old book)
   claim if person.birthday <= day { succeeds }
   claim if (old book).forecast_for(person.name, day) is some(kept) {
-    succeeds and result == kept.text
+    succeeds and result == read_out(old book, person, kept)
   }
 
   claim if succeeds {
-    book.forecast_for(person.name, day) is some(kept) and kept.text == result
+    book.forecast_for(person.name, day) is some(kept) and result == read_out(book, person, kept)
   }
 
   // Its verdict is the one that a search would have gone by.
@@ -40,11 +40,29 @@ pub fn forecast(edit book: Book, person: Character, day: Day) -> Text {
     }
   }
 
-  if book.forecast_for(person.name, day) is some(kept) { return kept.text }
+  if book.forecast_for(person.name, day) is some(kept) { return read_out(book, person, kept) }
   check_born(book, person, day)
   written = compose(book, person, day)
   book.keep_forecast(written)
   written.text
+}
+
+// This person's forecast, and then a line for each body that it cites by a name that has changed.
+pub fn read_out(book: Book, person: Character, kept: Forecast) -> Text {
+  renamed =
+    book.sky.bodies.filter(body => kept.names.of(body.first_name) != book.names.of(body.first_name))
+  if renamed.is_empty() { return kept.text }
+
+  cited_omens = book.omens(person, kept.day)
+    .filter(omen => kept.text.contains(citation_line(cite_omen(omen, kept.names))))
+  var text = copy kept.text
+  for body in renamed {
+    if not cited_omens.any(omen => omen.involves(body)) { continue }
+    (old_name, new_name) = (kept.names.of(body.first_name), book.names.of(body.first_name))
+    text.add("  {describe_renaming(body, old_name, new_name)}\n")
+  }
+
+  text
 }
 
 // What a forecast's line on some topic holds, if it has one.

@@ -20,3 +20,8 @@ pub fn new_book(seed: Int = 7) -> Book { Book.new(creation.create_sky(seed)) }
 
 // The text on one line, with single spaces.
 pub fn unwrapped(text: Str) -> Text { text.words().list().join(" ") }
+
+// The text without the lines that say what a forecast's bodies are called now.
+pub fn as_written(text: Str) -> Text {
+  text.split('\n').filter(line => not line.contains(", is now called ")).join("\n")
+}

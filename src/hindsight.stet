@@ -2,6 +2,7 @@
 import ./almanac { cite_omen, name_influence }
 import ./book { Account, Book, Character, Forecast }
 import ./calendar { Day }
+import ./forecasts { read_out }
 import ./lore { Topic }
 import ./names { Names }
 import ./omens { Influence, Luck, Omen, Weights }
@@ -191,15 +192,15 @@ fn explain(
 
 // All that she has foretold for these people, in order of date. Her account follows each forecast.
 pub fn history(book: Book, people: [Character]) -> Text {
-  names = Set.of(people.map(person => person.name))
+  by_name = Map.of(people, person => (person.name, person))
   accounts = Map.of(book.accounts, account => ((account.name, account.day), account.text))
   var entries = book.advice
-    .filter(advice => advice.names.any(name => names.has(name)))
+    .filter(advice => advice.names.any(name => by_name.has(name)))
     .map(advice => (advice.day, advice.text))
   for forecast in book.forecasts {
-    if not names.has(forecast.name) { continue }
+    person = by_name.get(forecast.name) else continue
     account = accounts.get((forecast.name, forecast.day)) else ""
-    entries.push((forecast.day, forecast.text + account))
+    entries.push((forecast.day, read_out(book, person, forecast) + account))
   }
 
   if entries.is_empty() { return "I have no such forecasts in my book yet.\n" }

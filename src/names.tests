@@ -1,5 +1,5 @@
 import ./book { Book }
-import ./helpers { new_book, tell, unwrapped }
+import ./helpers { as_written, new_book, tell, unwrapped }
 
 // Gives each body its first name and a Q. That leaves them in the same alphabetical order.
 fn rename_all(edit book: Book) {
@@ -41,8 +41,8 @@ test "a forecast that's in the book keeps the names that it was written with" {
   forecast = tell(edit book, "born Mira 974-3-17\nforecast Mira")
   history = tell(edit book, "happened Mira bad\nlucky Mira when moon full\nhistory")
   rename_all(edit book)
-  expect tell(edit book, "forecast Mira") == forecast
-  expect tell(edit book, "history") == history
+  expect as_written(tell(edit book, "forecast Mira")) == forecast
+  expect as_written(tell(edit book, "history")) == history
 }
 
 test "she doesn't blame what her forecast cited by an earlier name" {

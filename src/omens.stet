@@ -3,7 +3,7 @@ import json { Json }
 import ./angles { Aspect, Contact, contacts }
 import ./calendar { days_in_year }
 import ./lore { Topic }
-import ./sky { Position }
+import ./sky { Body, Position }
 
 // A transit is an angle from a body in the day's sky to one in the birth chart.
 pub type Omen = transit(Contact) | retrograde(Position) | at_home(Position)
@@ -54,6 +54,13 @@ pub fn Omen.influence(self) -> Influence {
     }
     :retrograde(position) => Influence { body: position.body.first_name, manner: :retrograde }
     :at_home(position) => Influence { body: position.body.first_name, manner: :at_home }
+  }
+}
+
+pub fn Omen.involves(self, body: Body) -> Bool {
+  match self {
+    :transit(contact) => contact.from.body == body or contact.to.body == body
+    :retrograde(position) | :at_home(position) => position.body == body
   }
 }
 

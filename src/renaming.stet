@@ -1,4 +1,5 @@
 // Gives a body the name that the user has chosen.
+import ./almanac { describe_renaming }
 import ./book { Book, Character }
 import ./calendar { Day }
 import ./conditions { ignores_case, is_unambiguous, read_body, stands_for }
@@ -76,7 +77,7 @@ fn give_name(edit book: Book, body: Body, name: Str) -> Text {
     ignores_case(book, phrase, name, other)
   }
 
-  reply = paragraph("{book.names.of(body.first_name)}, {body.figure.title}, is now called {name}.")
+  reply = paragraph(describe_renaming(body, book.names.of(body.first_name), name))
   book.rename(body, name)
   reply
 }

@@ -1,5 +1,5 @@
 import ./conditions { split_conditions }
-import ./helpers { new_book, session, tell }
+import ./helpers { as_written, new_book, session, tell }
 import ./lore { Topic }
 import ./omens { Luck }
 
@@ -418,7 +418,7 @@ test "renaming at any point changes no verdict, mark, lesson or recommendation" 
     _ = before_forecast.make(edit renamed)
     forecast = tell(edit renamed, "forecast Mira")
     _ = before_report.make(edit renamed)
-    expect tell(edit renamed, "forecast Mira") == forecast
+    expect as_written(tell(edit renamed, "forecast Mira")) == forecast
     _ = tell(edit renamed, "happened Mira {outcome} {topic}\nnext")
     _ = tell(edit plain, "forecast Mira\nhappened Mira {outcome} {topic}\nnext")
     expect renamed.weights == plain.weights

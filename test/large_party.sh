@@ -23,4 +23,8 @@ echo world | "$PROGRAM" | awk '/ rules /{ print "rename", $1, "to", substr($1 "x
 test "$("$PROGRAM" < renamings | grep -c 'is now called')" = "$(grep -c . renamings)"
 echo "best 30 days of travel for $party when starting moon full" | "$PROGRAM" > renamed
 sed -n '/^The best time/,$p' renamed | diff first -
-echo history | "$PROGRAM" | diff history -
+
+# The history is the same but for the new names, which follow every forecast that cites a body.
+echo history | "$PROGRAM" > reread
+grep -v ', is now called ' reread | diff history -
+test "$(grep -A1 '^    (' reread | grep -c ', is now called ')" = "$(grep -A1 '^Guard.* day\.$' history | grep -c '^  [A-Za-z]*: ')"
