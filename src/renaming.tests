@@ -226,12 +226,12 @@ test "the world, a chart, a match and a wedding all have the new names" {
           (Haliel at 201° is in the Drowned Well)
         This is someone who lives on talk, news and open doors.
           (in gale constellations: Sun, Druara, Eskai, Evenstar, Ulmoth)
-        A fear of want finds a quiet ally in suspicion.
-          (Abcdefghijklmnopqrst at 162° is sextile Falion at 102°)
+        Suspicion finds a quiet ally in a fear of want.
+          (Falion at 102° is sextile Abcdefghijklmnopqrst at 162°)
         A hot temper and tenderness are one and the same feeling.
           (Eskai at 28° is conjunct Evenstar at 29°)
-        A fear of want is forever tripping over pride.
-          (Abcdefghijklmnopqrst at 162° is square Sun at 76°)
+        Pride is forever tripping over a fear of want.
+          (Sun at 76° is square Abcdefghijklmnopqrst at 162°)
 
       Mira and Tobin: a workable match, if both will work.
         Gale howls and stone waits, and each thinks it is winning.
