@@ -1,4 +1,7 @@
-import ./helpers { new_book, session }
+import ./calendar { Day }
+import ./citations { typed }
+import ./helpers { new_book, session, tell, unwrapped }
+import ./renaming { Attempt }
 
 test "a new name neither turns an angle around nor makes her read another" {
   var book = new_book(7)
@@ -68,4 +71,27 @@ test "a new name neither turns an angle around nor makes her read another" {
           (Druara at 63° is retrograde in the Laughing Key)
 
       """
+}
+
+test "after any renamings, charts and matches read as they did, but for the bodies' names" (
+  seed: Int,
+  mira: Day,
+  tobin: Day,
+  attempts: [Attempt; 12],
+) {
+  var book = new_book(seed)
+  _ = tell(edit book, "born Mira {typed(mira)}\nborn Tobin {typed(tobin)}")
+  lines = "chart Mira\nchart Tobin\nmatch Mira and Tobin"
+  var template = unwrapped(session(edit book, lines))
+  for index, body in book.sky.bodies { template = template.replace(body.first_name, "<{index}>") }
+
+  for attempt in attempts {
+    _ = attempt.make(edit book)
+    var expected = copy template
+    for index, body in book.sky.bodies {
+      expected = expected.replace("<{index}>", book.names.of(body.first_name))
+    }
+
+    expect unwrapped(session(edit book, lines)) == expected
+  }
 }
