@@ -25,6 +25,8 @@ None.
     for it.
 11. A word in a condition never stands for two bodies.
 12. Every body that a forecast cites is under its present name, or she says what it's called now.
+13. Renaming never changes a temperament. A chart reads as it would if nothing had ever been
+    renamed, but for the bodies' names.
 
 ## Other rules that a user would notice
 - In every world, a year has 12 months of 30 days. Each world has its own names for them.
@@ -79,9 +81,7 @@ None.
 - Wherever she prints a forecast, each body that it cites gets one line after it if its name now
   differs from the name there, even just in letter case. The lines are indented two spaces, in the
   order of `world`, and come before any account of that day. They aren't saved.
-- A birth chart reads each angle from the body whose present name sorts first, with capitals before
-  small letters. So renaming can turn such a line around, or change which of two equally close
-  angles she reads.
+- A birth chart reads each angle from the body whose name sorted first when the sky was made.
 - A condition that she can't read, such as one with a title that this sky lacks, refuses the whole
   search.
 - She accounts only for a day that she forecast and that has come, and only once.

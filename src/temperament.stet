@@ -23,7 +23,7 @@ pub fn read_chart(sky: Sky, names: Names, person: Character) -> Text {
     + cited("In private, {name} longs {moon.constellation.sign.longing}.", cite_place(moon, names))
     + read_element(chart, names)
 
-  for contact in closest_angles(chart, names).first_items(angles_to_read) {
+  for contact in closest_angles(chart).first_items(angles_to_read) {
     text.add(cited(read_angle(contact), cite_contact(contact, names)))
   }
 
@@ -50,12 +50,11 @@ fn bodies_in(chart: [Position], element: Element) -> List<Text> {
   chart.filter(each => each.constellation.sign.element == element).map(each => each.body.first_name)
 }
 
-// Each angle within the chart once, the most exact first.
-fn closest_angles(chart: [Position], names: Names) -> List<Contact> {
+// Each angle within the chart once, the most exact first. It goes by first names, since those never
+// change.
+fn closest_angles(chart: [Position]) -> List<Contact> {
   contacts(chart, chart)
-    .filter(
-      contact => names.of(contact.from.body.first_name) < names.of(contact.to.body.first_name)
-    )
+    .filter(contact => contact.from.body.first_name < contact.to.body.first_name)
     .sorted_by(contact => -contact.angle.closeness)
 }
 
