@@ -1,4 +1,4 @@
-import ./helpers { new_book, session }
+import ./helpers { new_book, session, tell }
 
 test "an on before the date isn't part of the name" {
   var book = new_book(7)
@@ -43,4 +43,33 @@ test "an on before the date isn't part of the name" {
           (Orrara at 204° is trine birth Ulmoth at 326°)
 
       """
+}
+
+table Word | text: Str {
+  on       | "on"
+  shouted  | "ON"
+  titled   | "On"
+  simon    | "Simon"
+  onyx     | "Onyx"
+  upon     | "upon"
+  at       | "at"
+  lady     | "Lady"
+}
+
+type Name = List<Word> where 1 <= it.size <= 4
+
+test "born enters just the name that was meant, and other commands find it whole" (words: Name) {
+  name = words.map(word => word.text).join(" ")
+  date = each("999-12-30", "30 Nightmarch 999", "30 12 999", "yesterday")
+
+  // A name that ends in "on" needs another after it.
+  for link in ["on", "ON", "oN", ""] {
+    if link == "" and words.last() is some(:on | :shouted | :titled) { continue }
+    var book = new_book(7)
+    _ = tell(edit book, "born {name} on 974-3-17")
+    expect tell(edit book, "born {name} {link} {date}").starts_with("Corrected: {name}, born 30 ")
+    expect tell(edit book, "people") == "  {name}  born 30 Nightmarch 999\n"
+    expect tell(edit book, "forecast {name} {date}").starts_with("{name}, 30 Nightmarch 999: ")
+    expect tell(edit book, "forecast {name} on {date}").starts_with("I know nobody called ")
+  }
 }
