@@ -90,6 +90,8 @@ None.
   the first such person on the line, and writes nothing down. Advice that's already in a book stays
   as written.
 - A birthday can be corrected, or a character forgotten, until her first forecast for them.
+- `born` drops one "on", in any letter case, that stands as a word just before the date. No other
+  command does.
 - Names ignore letter case. A name can't end in a date, or hold a comma, a colon, "and" or "when".
 - Years run from -999,999,999 to 999,999,999, with a year 0.
 - Any line that she can read whose first word is quit or exit, in any letter case, ends the session.

@@ -8,7 +8,8 @@ import ./conditions { is_unambiguous, split_conditions }
 import ./forecasts
 import ./hindsight
 import ./parsing {
-  character, characters, couple, date_or_today, new_name, report, split_date, split_quest, words_of,
+  character, characters, couple, date_or_today, new_name, report, split_birthday, split_date,
+  split_quest, words_of,
 }
 import ./prose { Refusal, columns, paragraph }
 import ./renaming
@@ -165,7 +166,7 @@ fn set_today(edit book: Book, day: Day) -> Text {
 }
 
 fn enter_birthday(edit book: Book, words: [Str]) -> Text {
-  (name_words, some(birthday)) = split_date(book, words) else fail Refusal {
+  (name_words, some(birthday)) = split_birthday(book, words) else fail Refusal {
     message: "Give a name and a birthday, as in: born Mira 974-3-17. There are 12 months of 30 days.",
   }
 

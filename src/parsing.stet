@@ -38,6 +38,13 @@ pub fn split_date(book: Book, words: [Str]) -> ([Str], Day?) {
   (words, none)
 }
 
+// Splits off the date, and one "on" just before it.
+pub fn split_birthday(book: Book, words: [Str]) -> ([Str], Day?) {
+  (name, birthday) = split_date(book, words)
+  has_on = birthday is not none and name.last() is some(word) and word.equals_no_case_ascii("on")
+  (if has_on { name[..name.size - 1] } else { name }, birthday)
+}
+
 // Refuses a name that a later line couldn't tell from the words around it.
 pub fn new_name(book: Book, words: [Str]) -> Text {
   if words.is_empty() {
