@@ -252,7 +252,12 @@ test "she won't pick a day by the luck of a guest whose birthday was mistyped as
     """
   expect book == before
 
-  reply = tell(edit book, "born Pip 991-5-5\n{search}")
+  expect tell(edit book, "born Pip 991-5-5") == """
+    Corrected: Pip, born 5 Bloomwake 991 under the Iron Mask.
+      That replaces Pip, born 5 Bloomwake 1001.
+
+    """
+  reply = tell(edit book, search)
   expect reply.starts_with("The best wedding day for Mira and Tobin is 4 Rusttide 1000.\n")
   expect reply.contains("\nPip, 4 Rusttide 1000: a mixed day.\n")
 }

@@ -1,4 +1,5 @@
-import ./book { Character }
+import json
+import ./book { Book, Character }
 import ./helpers { new_book, session, tell }
 
 test "an on before the date isn't part of the name" {
@@ -28,6 +29,7 @@ test "an on before the date isn't part of the name" {
       Entered: Simon, born 9 Brightfall 980 under the Sleeping Anvil.
 
       Corrected: Mira, born 18 Seedwake 974 under the Laughing Key.
+        That replaces Mira, born 17 Seedwake 974.
 
         Old Tobin  born 2 Mistmarch 971
         Pip        born 30 Nightmarch 999
@@ -81,4 +83,70 @@ test "someone who was entered with an on stays, and can be corrected or forgotte
   expect tell(edit book, "born Mira on 974-3-17").starts_with("Entered: Mira, ")
   expect tell(edit book, "born Mira on on 975-1-1").starts_with("Corrected: Mira on, ")
   expect tell(edit book, "forget Mira on\npeople") == "  Mira  born 17 Seedwake 974\n"
+}
+
+test "a correction says what it replaced, as it was spelled, even if nothing changed" {
+  var book = new_book(7)
+  expect session(edit book, """
+    born Guard 974-3-17
+    born Guard 2 3 981
+    born Weiß 970-1-1
+    born Weiss 972-1-1
+    born weiss 972-1-1
+    forecast Guard
+    born Guard on 974-3-17
+    people
+    """)
+    == """
+      Entered: Guard, born 17 Seedwake 974 under the Laughing Key.
+
+      Corrected: Guard, born 2 Seedwake 981 under the Laughing Key.
+        That replaces Guard, born 17 Seedwake 974.
+
+      Entered: Weiß, born 1 Frostwane 970 under the Amber Heron.
+
+      Corrected: Weiss, born 1 Frostwane 972 under the Amber Heron.
+        That replaces Weiß, born 1 Frostwane 970.
+
+      Corrected: weiss, born 1 Frostwane 972 under the Amber Heron.
+        That replaces Weiss, born 1 Frostwane 972.
+
+      Guard, 1 Frostwane 1000: a mixed day.
+        Travel: Be indoors before the fog is.
+          (Haliel at 246° is opposite birth Druara at 67°)
+        Health: A fever in the house will break.
+          (Ishara at 0° is sextile birth Ishara at 61°)
+        Secrets: A liar will tell one story too many.
+          (Eskai at 318° is trine birth Falion at 196°)
+
+      I have made forecasts for Guard, so that name and birthday are in ink.
+
+        Guard  born 2 Seedwake 981
+        weiss  born 1 Frostwane 972
+
+      """
+}
+
+test "what was replaced is wrapped like her other indented sentences" {
+  var book = new_book(7)
+  line = "born Bartholomew the Unready Warden of the Northern Marches 974-3-17"
+  expect tell(edit book, "{line}\n{line}") == """
+    Corrected: Bartholomew the Unready Warden of the Northern Marches, born 17
+    Seedwake 974 under the Laughing Key.
+      That replaces Bartholomew the Unready Warden of the Northern Marches, born
+      17 Seedwake 974.
+
+    """
+}
+
+test "a correction names everyone it replaced, even if the file was edited to hold namesakes" {
+  var book = new_book(7)
+  _ = tell(edit book, "born Myra 970-1-1\nborn Mira 974-3-17")
+  book = json.decode_saved<Book>(json.encode(book).replace("Myra", "MIRA"))
+  expect tell(edit book, "born mira 974-3-18") == """
+    Corrected: mira, born 18 Seedwake 974 under the Laughing Key.
+      That replaces MIRA, born 1 Frostwane 970.
+      That replaces Mira, born 17 Seedwake 974.
+
+    """
 }
