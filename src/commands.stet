@@ -76,6 +76,11 @@ pub fn respond(edit book: Book, line: [u8]) -> Text {
   claim book.follows(old book)
   claim if is_unambiguous(old book) { is_unambiguous(book) }
 
+  // Nobody's name or birthday is lost unless the user said to forget them, or is told what it was.
+  claim forget called or every person in (old book).characters {
+    book.characters.has(person) or result.contains(replacement_line(book, person))
+  }
+
   // Only a report of what happened can change a weight.
   claim never uses Book.keep_account except [hindsight.account_for]
   claim hindsight.account_for.calls.size <= 1
@@ -178,6 +183,10 @@ fn enter_birthday(edit book: Book, words: [Str]) -> Text {
     "{verb}: {person.name}, born {book.show(person.birthday)} under the "
       + "{sun.constellation.name}."
   )
+}
+
+fn replacement_line(book: Book, replaced: Character) -> Text {
+  paragraph("That replaces {replaced.name}, born {book.show(replaced.birthday)}.", indent: 2)
 }
 
 fn list_people(book: Book) -> Text {
