@@ -27,6 +27,7 @@ None.
 12. Every body that a forecast cites is under its present name, or she says what it's called now.
 13. Renaming never changes a temperament. A chart reads as it would if nothing had ever been
     renamed, but for the bodies' names.
+14. No birthday is replaced without her telling me what it was.
 
 ## Other rules that a user would notice
 - In every world, a year has 12 months of 30 days. Each world has its own names for them.
@@ -89,7 +90,8 @@ None.
 - She refuses a search that names anyone born after today, even in a condition with "not". She names
   the first such person on the line, and writes nothing down. Advice that's already in a book stays
   as written.
-- A birthday can be corrected, or a character forgotten, until her first forecast for them.
+- A birthday can be corrected, or a character forgotten, until her first forecast for them. Every
+  correction says what it replaced, with the name as it was spelled before, even if nothing changed.
 - `born` drops one "on", in any letter case, that stands as a word just before the date. No other
   command does.
 - Names ignore letter case. A name can't end in a date, or hold a comma, a colon, "and" or "when".

@@ -80,6 +80,12 @@ pub fn Book.character(self, name: Str) -> Character? {
 // This is the person whom she knows by that name, so no two that she knows share one.
 pub spec fn Book.knows(self, person: Character) -> Bool { @character(person.name) == person }
 
+// Everyone who has this name, in any spelling. Only a file that was edited can have more than one.
+pub fn Book.namesakes(self, name: Str) -> List<Character> {
+  key = unicode.name_key(name)
+  @characters.filter(character => unicode.name_key(character.name) == key)
+}
+
 // Replaces anyone who has this name.
 pub fn Book.enter(edit self, take character: Character) {
   claim @keeps_ink(old self)

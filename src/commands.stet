@@ -171,18 +171,35 @@ fn set_today(edit book: Book, day: Day) -> Text {
 }
 
 fn enter_birthday(edit book: Book, words: [Str]) -> Text {
+  claim if fails { book.characters == (old book).characters }
+  claim if succeeds {
+    every person in (old book).characters {
+      book.characters.has(person) or result.contains(replacement_line(book, person))
+    }
+  }
+
   (name_words, some(birthday)) = split_birthday(book, words) else fail Refusal {
     message: "Give a name and a birthday, as in: born Mira 974-3-17. There are 12 months of 30 days.",
   }
 
   person = Character { name: new_name(book, name_words), birthday }
-  verb = if book.character(person.name) is none { "Entered" } else { "Corrected" }
+  replaced = book.namesakes(person.name)
+  verb = if replaced.is_empty() { "Entered" } else { "Corrected" }
   book.enter(person)
+  prove every each in (old book).characters { book.characters.has(each) or replaced.has(each) }
   sun = book.sky.chart(person.birthday)[0]
-  paragraph(
+  var reply = paragraph(
     "{verb}: {person.name}, born {book.show(person.birthday)} under the "
       + "{sun.constellation.name}."
   )
+
+  for index, earlier in replaced {
+    invariant every each in replaced[..index] { reply.contains(replacement_line(book, each)) }
+
+    reply.add(replacement_line(book, earlier))
+  }
+
+  reply
 }
 
 fn replacement_line(book: Book, replaced: Character) -> Text {
