@@ -1,6 +1,7 @@
 // These tests run the real main on a simulated machine.
 import server/scenarios {
-  check_all_or_nothing, check_concurrent, main_host, read_file, run_command, write_file,
+  CommandResult, check_all_or_nothing, check_concurrent, main_host, read_file, run_command,
+  write_file,
 }
 import ./helpers { new_book, tell }
 
@@ -109,5 +110,24 @@ test "quit ends the session, even with more on the line" with scenarios {
     left = run_command("--seed 7", input: "today\n{line}\ntoday\n")
     expect left.exit_code == 0
     expect left.stdout == "{commands.greeting(new_book(7))}\nToday is 1 Frostwane 1000.\n\n"
+  })
+}
+
+test "a mistyped book is said to be new, and the one that was meant isn't" with scenarios {
+  with_tool(() => {
+    _ = run_command("campaign.json --seed 7", input: "born Mira 974-3-17\n")
+    expect run_command("campain.json --seed 7", input: "people\n") == CommandResult {
+      stdout: """
+        Come in, and mind the brass. You are under the sky of Peloth, and today is 1
+        Frostwane 1000. Say help if you need it.
+
+        Nobody yet. Try: born Mira 974-3-17
+
+
+        """,
+      stderr: "Starting a new book: campain.json\n",
+    }
+
+    expect run_command("campaign.json --seed 7").stderr == ""
   })
 }
