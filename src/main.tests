@@ -3,6 +3,7 @@ import server/scenarios {
   CommandResult, check_all_or_nothing, check_concurrent, main_host, read_file, run_command,
   write_file,
 }
+import tasks
 import ./helpers { new_book, tell }
 
 fn with_tool(scene: fn()) { scenarios.run(main, autostart: false, scene) }
@@ -129,5 +130,52 @@ test "a mistyped book is said to be new, and the one that was meant isn't" with 
     }
 
     expect run_command("campaign.json --seed 7").stderr == ""
+  })
+}
+
+// A way to name a book. `file` is the one that it leads to, and `shown` is what she should call it.
+table Naming | argument: Str          | file: Str            | shown: Str {
+  unnamed    | ""                     | "horoscopes.json"    | "horoscopes.json"
+  usual      | "./horoscopes.json"    | "horoscopes.json"    | "./horoscopes.json"
+  plain      | "book"                 | "book"               | "book"
+  dotted     | "./book"               | "book"               | "./book"
+  spaced     | `"Élin's war, 2.json"` | "Élin's war, 2.json" | "Élin's war, 2.json"
+  no_folder  | "lost/book"            | "lost/book"          | "lost/book"
+}
+
+table SeedOption | argument: Str {
+  random         | ""
+  seven          | "--seed 7"
+  eight          | "--seed 8"
+}
+
+test "a session says that it's starting a book just when it creates one" (
+  sessions: [(Naming, SeedOption, Bool); 6],
+) with scenarios {
+  with_tool(() => {
+    for (naming, seed, is_removed_first) in sessions {
+      if is_removed_first {
+        main_host().edit_disk((edit disk) => _ = disk.files.swap_remove(naming.file))
+      }
+
+      was_missing = read_file(naming.file) is none
+      ran = run_command("{naming.argument} {seed.argument}", input: "next\n")
+      if was_missing and read_file(naming.file) is not none {
+        expect ran.exit_code == 0 and ran.stderr == "Starting a new book: {naming.shown}\n"
+      } else {
+        expect if ran.exit_code == 0 {
+          ran.stderr == ""
+        } else {
+          not ran.stderr.contains("Starting")
+        }
+      }
+    }
+  })
+}
+
+test "of several people who open a missing book at once, just one is told it's new" with scenarios {
+  with_tool(() => {
+    notices = tasks.map([1, 2, 3], _ => run_command("book --seed 7").stderr)
+    expect notices.join("") == "Starting a new book: book\n"
   })
 }
