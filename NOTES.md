@@ -97,5 +97,7 @@ None.
 - Names ignore letter case. A name can't end in a date, or hold a comma, a colon, "and" or "when".
 - Years run from -999,999,999 to 999,999,999, with a year 0.
 - Any line that she can read whose first word is quit or exit, in any letter case, ends the session.
+- Whenever she creates a book, she prints "Starting a new book: PATH" on standard error, before the
+  greeting. PATH is as I gave it, or horoscopes.json.
 - A line that she refuses gets a reply, and the session goes on. A book that can't be read or saved,
   or a `--seed` that isn't the book's, ends the program with exit code 1.

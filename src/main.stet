@@ -27,11 +27,17 @@ fn read_book(saved: [u8]) -> Book {
   json.decode_saved<Book>(saved) catch e { fail error.other("the book can't be read: {e}") }
 }
 
-// Starts a new book if there's none at this path.
-fn open_book(path: Path, seed: Seed?) -> Book {
+// Starts a new book if there's none at this path, and says so once it's saved. `as_typed` is for
+// that, since a Path drops each "/./" when it's printed.
+fn open_book(path: Path, as_typed: Str, seed: Seed?) -> Book {
   new_book = Book.new(creation.create_sky(seed else Random.below(1_000_000)))
-  var opened = copy new_book
-  io.update(path, saved => reopen(saved, new_book, edit opened))
+  var opened = copy new_book, is_new = false
+  io.update(path, saved => {
+    is_new = saved is none
+    reopen(saved, new_book, edit opened)
+  })
+
+  if is_new { io.print_error("Starting a new book: {as_typed}") }
 
   if seed is some(wanted) and wanted != opened.sky.seed {
     fail error.other("that book's sky has seed {opened.sky.seed}, so name a new book for this one")
@@ -96,7 +102,8 @@ fn say(text: Str) {
 fn main() -> u8 {
   options = cli.read<Options>("horoscopes") catch e { return cli.report(e) }
   path: Path = if options.book is some(file) { file.path() } else { "horoscopes.json" }
-  say(commands.greeting(open_book(path, options.seed)))
+  as_typed = options.book?.text() else "horoscopes.json"
+  say(commands.greeting(open_book(path, as_typed, options.seed)))
 
   var input = io.stdin()
   while input.read_line() is some(line) and not commands.is_farewell(line) {

@@ -139,6 +139,7 @@ table Naming | argument: Str          | file: Str            | shown: Str {
   usual      | "./horoscopes.json"    | "horoscopes.json"    | "./horoscopes.json"
   plain      | "book"                 | "book"               | "book"
   dotted     | "./book"               | "book"               | "./book"
+  winding    | "././book"             | "book"               | "././book"
   spaced     | `"Élin's war, 2.json"` | "Élin's war, 2.json" | "Élin's war, 2.json"
   no_folder  | "lost/book"            | "lost/book"          | "lost/book"
 }
