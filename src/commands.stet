@@ -171,6 +171,7 @@ fn set_today(edit book: Book, day: Day) -> Text {
 }
 
 fn enter_birthday(edit book: Book, words: [Str]) -> Text {
+  claim book.follows(old book)
   claim if fails { book.characters == (old book).characters }
   claim if succeeds {
     every person in (old book).characters {
