@@ -6,28 +6,27 @@ None.
 ## Rules that must always hold
 1. A given date always has the same sky.
 2. Every planet or angle that she cites is really there.
-3. A day that she recommends is in the coming year, and meets every condition that I asked for. If
-   there is such a day, she finds one. A day or a week that she has named goes on meeting every
-   condition, whatever I tell her afterward.
+3. A day or a stretch that she names is in the coming year, and meets every condition that I asked
+   for. If there is one, she finds one. When she names a stretch, none that meets them scores
+   higher, or for `worst`, lower. A day, a week or a stretch that she has named goes on meeting
+   every condition, whatever I tell her afterward.
 4. A forecast or a recommendation that I've been shown is kept word for word, however she later
    explains it, and whatever I rename.
 5. What she blames for a miss was in that day's sky, wasn't in her forecast, and points the way
    that things went. From then on it weighs more, and nothing else has changed weight.
-6. She says that nothing she left out accounts for a miss only when that's true: her forecast cites
-   every omen that points the way that things went.
-7. Once she has made a forecast for someone, no command changes their name or birthday, or removes
-   them.
+6. She admits that nothing she left out accounts for a miss just when that's true: her forecast
+   cites every omen that points the way that things went. Then she changes no weight.
+7. A birthday can be corrected, or a character forgotten, until her first forecast for them. After
+   that, no command changes their name or birthday, or removes them. No birthday is replaced without
+   her telling me what it was, with the name as it was spelled before, even if nothing changed.
 8. Every verdict and mark in the table of a `best` or `worst` stretch agrees with the forecast that
    she gives for that person and day, whenever I ask for it and whatever she has learned.
-9. If any stretch in the coming year meets every condition, she names one, and it goes on meeting
-   them. When she names it, no stretch that meets them scores higher, or for `worst`, lower.
-10. Under any name, a body has the same orbit, title and home, and the weights that she has learned
-    for it.
-11. A word in a condition never stands for two bodies.
-12. Every body that a forecast cites is under its present name, or she says what it's called now.
-13. Renaming never changes a temperament. A chart reads as it would if nothing had ever been
+9. Under any name, a body has the same orbit, title and home, and the weights that she has learned
+   for it.
+10. A word in a condition never stands for two bodies.
+11. Every body that a forecast cites is under its present name, or she says what it's called now.
+12. Renaming never changes a temperament. A chart reads as it would if nothing had ever been
     renamed, but for the bodies' names.
-14. No birthday is replaced without her telling me what it was.
 
 ## Other rules that a user would notice
 - In every world, a year has 12 months of 30 days. Each world has its own names for them.
@@ -63,7 +62,6 @@ None.
 - For a miss, she blames an omen of a kind that she didn't go by. Only if none fits does she blame
   an uncited angle of a kind that she did. Either way, she picks by the topic named and then by
   force.
-- When nothing that she overlooked fits, she admits the miss and changes no weight.
 - A planet's being retrograde and its being at home are two influences with one citation. If a
   forecast has that citation, she blames neither for its miss.
 - A condition can name a body by the title that `sky` prints, with or without "the", in any letter
@@ -88,12 +86,8 @@ None.
 - She accounts only for a day that she forecast and that has come, and only once.
 - She makes no forecast for a day before a birthday.
 - She refuses a search that names anyone born after today, even in a condition with "not". She names
-  the first such person on the line, and writes nothing down. Advice that's already in a book stays
-  as written.
-- A birthday can be corrected, or a character forgotten, until her first forecast for them. Every
-  correction says what it replaced, with the name as it was spelled before, even if nothing changed.
-- `born` drops one "on", in any letter case, that stands as a word just before the date. No other
-  command does.
+  the first such person on the line, and writes nothing down.
+- `born` drops one "on", in any letter case, that stands as a word just before the date.
 - Names ignore letter case. A name can't end in a date, or hold a comma, a colon, "and" or "when".
 - Years run from -999,999,999 to 999,999,999, with a year 0.
 - Any line that she can read whose first word is quit or exit, in any letter case, ends the session.
