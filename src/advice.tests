@@ -1,6 +1,6 @@
 import ./citations { check_citations, row_for, typed }
 import ./conditions { Example, example_book, looks_like }
-import ./helpers { new_book, tell, unwrapped }
+import ./helpers { new_book, session, tell, unwrapped }
 import ./omens { Luck }
 
 fn when(examples: [Example]) -> Text { "when " + examples.map(each => each.wording).join(", ") }
@@ -338,4 +338,122 @@ test "a title works only under a sky that has it" {
   book = new_book(12)
   expect tell(edit book, "born Mira 974-3-17\nlucky Mira when the dark moon new")
     .starts_with("The best day for Mira is 29 Thawwake 1000.\n")
+}
+
+test "a warning lists its conditions, and is followed by each day's forecast" {
+  var book = new_book(7)
+  expect session(edit book, """
+    born Tobin 971-11-2
+    danger Tobin when not in Nightmarch and Orrara direct
+    """)
+    == """
+      Entered: Tobin, born 2 Mistmarch 971 under the Salt Loom.
+
+      The most dangerous week for Tobin begins on 13 Bloomwake 1000.
+        4 of its 7 days are bad. Settle your affairs.
+        Each day meets every condition: not in Nightmarch, Orrara direct.
+
+      Tobin, 13 Bloomwake 1000: a bad day.
+        Wealth: Someone is adding up what you owe.
+          (Druara at 128° is opposite birth Orrara at 308°)
+        Health: Tonight you will sleep like a stone in a pond.
+          (Haliel at 291° is trine birth Ulmoth at 47°)
+        Secrets: Leave the box shut.
+          (Eskai at 161° is square birth Falion at 69°)
+
+      Tobin, 14 Bloomwake 1000: a mixed day.
+        Travel: There will be one bed left at the inn.
+          (Haliel at 302° is conjunct birth Haliel at 302°)
+        Wealth: Wear your purse inside your shirt.
+          (Druara at 128° is opposite birth Orrara at 308°)
+        Secrets: What everyone knows is wrong.
+          (Eskai at 161° is square birth Falion at 69°)
+
+      Tobin, 15 Bloomwake 1000: a mixed day.
+        Travel: A pass that was closed is open.
+          (Haliel at 313° is conjunct birth Druara at 315°)
+        Wealth: A partner's sums deserve a second look.
+          (Druara at 128° is opposite birth Orrara at 308°)
+        Secrets: A name that you buried will be spoken aloud.
+          (Eskai at 161° is square birth Falion at 69°)
+
+      Tobin, 16 Bloomwake 1000: a bad day.
+        Travel: Distrust bridges, and those who recommend them.
+          (Ishara at 135° is opposite birth Druara at 315°)
+        Love: Someone has been rehearsing what to say to you. Let them finish.
+          (Haliel at 324° is sextile birth Quileth at 261°)
+        Wealth: Bite every coin.
+          (Druara at 127° is opposite birth Orrara at 308°)
+
+      Tobin, 17 Bloomwake 1000: a bad day.
+        Travel: The shortcut is known to others.
+          (Ishara at 136° is opposite birth Druara at 315°)
+        Secrets: A seal has been lifted and pressed down again.
+          (Haliel at 336° is square birth Falion at 69°)
+        Wealth: A bargain has a second page.
+          (Druara at 127° is opposite birth Orrara at 308°)
+
+      Tobin, 18 Bloomwake 1000: a mixed day.
+        Health: The bitter remedy works.
+          (Haliel at 347° is sextile birth Ulmoth at 47°)
+        Wealth: Lend nothing that you hope to see again.
+          (Druara at 127° is opposite birth Orrara at 308°)
+        Travel: Something with hooves has plans of its own.
+          (Ishara at 137° is opposite birth Druara at 315°)
+
+      Tobin, 19 Bloomwake 1000: a bad day.
+        Health: You are more tired than you are brave.
+          (Ishara at 138° is square birth Ulmoth at 47°)
+        Wealth: The dice know your name, and dislike it.
+          (Druara at 127° is opposite birth Orrara at 308°)
+        Secrets: The one who agrees with you is taking notes.
+          (Eskai at 160° is square birth Falion at 69°)
+
+      """
+}
+
+test "a search that finds nothing counts the days for each condition, and puts nobody in ink" {
+  var book = new_book(7)
+  expect session(edit book, """
+    born Mira 974-3-17
+    born Tobin 971-11-2
+    wedding Mira and Tobin when Quileth retrograde
+    lucky Mira when moon full, moon conjunct sun
+    danger Tobin when moon new
+    history
+    forget Tobin
+    people
+    """)
+    == """
+      Entered: Mira, born 17 Seedwake 974 under the Laughing Key.
+
+      Entered: Tobin, born 2 Mistmarch 971 under the Salt Loom.
+
+      No day in the coming year meets every condition, and I won't pretend that one
+      does.
+      Days that meet each one alone:
+        124  good for Mira
+        132  good for Tobin
+        268  Quileth direct
+         92  Quileth retrograde
+
+      No day in the coming year meets every condition, and I won't pretend that one
+      does.
+      Days that meet each one alone:
+        124  good for Mira
+         30  moon full
+         11  moon conjunct sun
+
+      No week in the coming year has 4 bad days for Tobin and meets every condition
+      throughout.
+      Days that meet each one alone:
+        30  moon new
+
+      I have no such forecasts in my book yet.
+
+      I have struck out Tobin.
+
+        Mira  born 17 Seedwake 974
+
+      """
 }

@@ -1,5 +1,5 @@
 import unicode
-import ./helpers { new_book, tell }
+import ./helpers { new_book, session, tell }
 
 test "the date can be set and moved on" {
   var book = new_book()
@@ -179,4 +179,119 @@ test "after any session, the history has all that she foretold, word for word" (
   history = tell(edit book, "history")
   for text in foretold { expect history.contains(text) }
   expect tell(edit book, "sky 1000-1-2") == sky
+}
+
+test "the calendar runs through year 0, and stops at its last day" {
+  var book = new_book(7)
+  expect session(edit book, """
+    born Oda -40-1-2
+    today -1-12-30
+    forecast Oda
+    next
+    forecast Oda -40-1-1
+    today 1-13-1
+    next 0
+    today 999999999-1-1
+    lucky Oda
+    next 359
+    next
+    """)
+    == """
+      Entered: Oda, born 2 Frostwane -40 under the Amber Heron.
+
+      Today is 30 Nightmarch -1.
+
+      Oda, 30 Nightmarch -1: a bad day.
+        Love: Do not ask who the flowers were for.
+          (Haliel at 234° is opposite birth Quileth at 52°)
+        Secrets: A name that you buried will be spoken aloud.
+          (Ishara at 359° is square birth Falion at 88°)
+        Wealth: Shake hands on it before sunset.
+          (Eskai at 37° is sextile birth Orrara at 98°)
+
+      Today is 1 Frostwane 0.
+
+      Oda isn't born until 2 Frostwane -40. To set the date in your story, say today
+      and a date.
+
+      "1-13-1" is no date of mine. Write year-month-day, as in 974-3-17. There are
+      12 months of 30 days.
+
+      Say next, or next and a number of days.
+
+      Today is 1 Frostwane 999999999.
+
+      The calendar ends before the coming year does.
+
+      Today is 30 Nightmarch 999999999.
+
+      The calendar ends before then.
+
+      """
+}
+
+test "help lists every command, and she says what's wrong with a line that she refuses" {
+  var book = new_book(7)
+  expect session(edit book, """
+    help
+    born Mira 974-3-17
+    match Mira
+    born Salt and Pepper 974-2-1
+    chart Mira 974-13-1
+    dance
+    """)
+    == """
+      The sky
+        world                     its planets, constellations and months
+        sky [DATE]                where everything stands
+        today [DATE]              tell or set the date in your story
+        next [DAYS]               move on a day, or several
+        rename BODY to NAME       give the sun, a moon or a planet a new name
+      Your characters
+        born NAME DATE            enter a birthday, or correct one
+        people                    list them
+        forget NAME               strike one out
+        chart NAME                a birth chart and temperament
+        match NAME and NAME       how two of them suit each other
+      The future
+        forecast [NAME] [DATE]    a day's forecast, for one of them or for all
+        wedding NAME and NAME [when CONDITIONS]
+                                  the best wedding day in the coming year
+        lucky NAME [and NAME]... [when CONDITIONS]
+                                  the best day that's good for them all
+        danger NAME [when CONDITIONS]
+                                  the most dangerous week
+        best N days of TOPIC for NAME [and NAME]... [when CONDITIONS]
+                                  the best 1 to 30 days in a row for a party
+        worst N days of TOPIC for NAME [and NAME]... [when CONDITIONS]
+                                  the worst such stretch
+      The past
+        happened NAME [DATE] good|mixed|bad [TOPIC] [: STORY]
+                                  tell her how a day that she forecast really went
+        history [NAME]            her forecasts, word for word, and her accounts
+        lessons                   the influences that she has learned to weigh more
+      CONDITIONS are any of these, joined by commas. Put not before one to avoid it.
+        in MONTH, after DATE, before DATE, good|mixed|bad for NAME,
+        BODY in CONSTELLATION, BODY direct|retrograde|at home,
+        MOON new|waxing|full|waning,
+        BODY conjunct|sextile|square|trine|opposite BODY
+      For best and worst, a condition holds on every day. Put starting before one
+      to ask it only of the first day, or say starting DATE to fix that day.
+      A BODY or MOON is its name or its title, as in the great moon.
+      A TOPIC is love, wealth, travel, battle, health or secrets.
+      A DATE is year-month-day, as in 974-3-17, or as she writes it, or yesterday,
+      today or tomorrow. Say quit to leave. Everything is saved as you go.
+
+      Entered: Mira, born 17 Seedwake 974 under the Laughing Key.
+
+      That takes two, as in: Mira and Tobin.
+
+      A name can't end in a date, or hold a comma, a colon, "and" or "when".
+
+      I know nobody called "Mira 974-13-1". Is that date right? Say people for those
+      I know.
+
+      I don't know the word "dance". Say help for those I do.
+
+      """
 }

@@ -1,5 +1,5 @@
 import ./citations { is_angle, typed }
-import ./helpers { new_book, tell, unwrapped }
+import ./helpers { new_book, session, tell, unwrapped }
 
 // Under this sky, she foretells Mira a mixed day.
 fn book_with_forecast() -> Book {
@@ -264,4 +264,126 @@ test "among last resorts, she goes by the topic that was named and then by force
   if fitting.any(omen => topic == omen.topic()) { fitting.retain(omen => topic == omen.topic()) }
   expect overlooked(omens, forecast, report, book.weights)
     == fitting.max_by(omen => book.weights.force(omen))
+}
+
+test "she takes the credit for a hit, and raises a weight again for a second miss" {
+  var book = new_book(7)
+  expect session(edit book, """
+    born Mira 974-3-17
+    lessons
+    forecast
+    happened Mira bad travel
+    next
+    forecast
+    happened Mira bad
+    next
+    forecast
+    happened Mira bad travel: a wheel came off: twice
+    lessons
+    """)
+    == """
+      Entered: Mira, born 17 Seedwake 974 under the Laughing Key.
+
+      Every influence still has a weight of 1.
+
+      Mira, 1 Frostwane 1000: a mixed day.
+        Health: Cold water and an early start will make you new.
+          (Haliel at 246° is trine birth Ulmoth at 123°)
+        Travel: The guide has never been there either.
+          (Quileth at 328° is square birth Druara at 58°)
+        Love: A small gift will be kept for years.
+          (Falion at 89° is sextile birth Quileth at 29°)
+
+      I foretold Mira a mixed day, and it was bad.
+        I did wonder at the time, and was too modest to say. I overlooked this,
+        which threatened matters of travel:
+          (Orrara at 204° is conjunct birth Haliel at 201°)
+        I had never thought much of Orrara's conjunctions. I am raising the weight
+        from 1 to 2. The forecast stays as I wrote it.
+
+      Today is 2 Frostwane 1000.
+
+      Mira, 2 Frostwane 1000: a bad day.
+        Health: Leave the shellfish to your enemies.
+          (Haliel at 257° is opposite birth Ishara at 76°)
+        Secrets: The wall is thinner than it looks.
+          (Druara at 11° is square birth Falion at 102°)
+        Travel: The long way round is the quick way today.
+          (Eskai at 320° is trine birth Haliel at 201°)
+
+      I foretold Mira a bad day, and it was bad.
+        Naturally. You might mention it to your friends.
+
+      Today is 3 Frostwane 1000.
+
+      Mira, 3 Frostwane 1000: a good day.
+        Battle: Stand your ground, which is better ground than it looks.
+          (Haliel at 268° is trine birth Eskai at 28°)
+        Health: You have one more mile in you than you think.
+          (Ishara at 2° is trine birth Ulmoth at 123°)
+        Secrets: A seal has been lifted and pressed down again.
+          (Druara at 13° is square birth Falion at 102°)
+
+      I foretold Mira a good day, and it was bad: "a wheel came off: twice"
+        The forecast was sound, as far as it went. I overlooked this, which
+        threatened matters of travel:
+          (Orrara at 204° is conjunct birth Haliel at 201°)
+        Once again I have underrated Orrara's conjunctions. I am raising the weight
+        from 2 to 3. The forecast stays as I wrote it.
+
+      The weights that I have learned, where everything else has 1:
+        3  Orrara's conjunctions
+
+      """
+}
+
+test "she refuses a report that's early, unclear or repeated, and learns nothing from being wrong" {
+  var book = new_book(12)
+  expect session(edit book, """
+    born Mira 974-3-17
+    happened Mira bad
+    forecast Mira
+    forecast Mira tomorrow
+    happened Mira tomorrow bad
+    happened Mira dreadful
+    happened Mira bad
+    happened Mira good
+    lessons
+    """)
+    == """
+      Entered: Mira, born 17 Seedmere 974 under the Sleeping Lantern.
+
+      I made no forecast for Mira on 1 Frostwake 1000, so I can hardly have been
+      wrong.
+
+      Mira, 1 Frostwake 1000: a good day.
+        Wealth: Shake hands on it before sunset.
+          (Ishoth at 60° is sextile birth Quilira at 119°)
+        Travel: A pass that was closed is open.
+          (Thesoth at 309° is sextile birth Ishoth at 10°)
+        Secrets: What you have hidden stays hidden.
+          (Quilira at 43° is sextile birth Kesai at 103°)
+
+      Mira, 2 Frostwake 1000: a good day.
+        Secrets: Listen to whoever is clearing the table.
+          (Ishoth at 72° is sextile birth Thesoth at 11°)
+        Health: An old ache packs its things and leaves.
+          (Thesoth at 317° is trine birth Morune at 76°)
+        Wealth: A debt that you had given up on comes walking up the path.
+          (Morune at 1° is trine birth Quilira at 119°)
+
+      That day hasn't come yet. Say next, or today and a date, to move on.
+
+      Tell me whether the day was good, mixed or bad, as in: happened Mira yesterday
+      bad travel: the ferry sank
+
+      I foretold Mira a good day, and it was bad.
+        I have been over the whole sky, and nothing that I left out accounts for it.
+        I will not invent a planet. I was wrong.
+
+      I have already accounted for Mira on 1 Frostwake 1000. Say history to read it.
+
+      Every influence still has a weight of 1.
+
+      """
 }

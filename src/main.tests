@@ -23,7 +23,7 @@ test "a book keeps its own seed" with scenarios {
     saved = read_file("book")
     refused = run_command("book --seed 8", input: "next\n")
     expect refused.exit_code == 1 and refused.stderr.contains("has seed 7")
-    expect read_file("book") == saved
+    expect refused.stdout == "" and read_file("book") == saved
   })
 }
 
@@ -32,7 +32,7 @@ test "a file that isn't a book is left alone" with scenarios {
     write_file("letter", "Dear Mira")
     refused = run_command("letter", input: "next\n")
     expect refused.exit_code == 1 and refused.stderr.contains("the book can't be read")
-    expect read_file("letter") == "Dear Mira"
+    expect refused.stdout == "" and read_file("letter") == "Dear Mira"
   })
 }
 
