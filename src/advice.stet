@@ -4,9 +4,10 @@ import ./almanac { cite_place }
 import ./book { Advice, Book, Character }
 import ./calendar { Day, max_year }
 import ./conditions { Condition, all_hold, everyone_concerned }
-import ./forecasts { Prospect, check_born, forecast, prospect }
+import ./forecasts { check_born, forecast }
 import ./lore { Topic }
 import ./prose { columns, paragraph }
+import ./prospects { Prospect, prospect }
 import ./search {
   bad_days, bad_days_in_dangerous_week, best_day, coming_year, week_from, worst_week,
 }

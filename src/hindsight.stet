@@ -2,9 +2,9 @@
 import ./almanac { cite_omen, name_influence }
 import ./book { Account, Book, Character, Forecast }
 import ./calendar { Day }
-import ./forecasts { read_out }
 import ./lore { Topic }
 import ./names { Names }
+import ./old_names { read_out }
 import ./omens { Influence, Luck, Omen, Weights }
 import ./prose { Refusal, citation_line, cited, columns, one_of, paragraph }
 

@@ -1,6 +1,4 @@
-// A forecast keeps the names that it was written with, so she has to say what they mean now.
 import json
-import ./book { Book }
 import ./helpers { new_book, session, tell }
 import ./renaming { Attempt }
 

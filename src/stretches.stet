@@ -2,8 +2,8 @@
 import ./book { Book, Character }
 import ./calendar { Day, days_in_year, max_year }
 import ./conditions { Condition }
-import ./forecasts { Prospect, prospect }
 import ./lore { Topic }
+import ./prospects { Prospect, prospect }
 import ./search { coming_year }
 
 pub const max_length = 30

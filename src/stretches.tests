@@ -1,8 +1,8 @@
 import ./citations { typed }
 import ./conditions { Example, example_book, looks_like, split_conditions }
-import ./forecasts { as_printed }
 import ./helpers { new_book, tell, unwrapped }
 import ./omens { Luck }
+import ./prospects { as_printed }
 
 // A slow model of the score, which goes by the words of the forecasts that she would give.
 fn printed_score(book: Book, party: [Character], topic: Topic, day: Day) -> Int {

@@ -2,6 +2,7 @@ import ./book { Account }
 import ./citations { typed }
 import ./helpers { new_book, tell }
 import ./omens { Influence, Manner }
+import ./prose { capitalized }
 import ./sayings { promises, warnings }
 
 // Reads a forecast as a user would, by its headline and its sayings, and not by its citations.
