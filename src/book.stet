@@ -1,10 +1,11 @@
 // The astrologer's book, which is everything that she remembers.
 import json { Json }
 import unicode
+import ./almanac { cite_omen }
 import ./calendar { Day, days_in_year }
 import ./names { Names }
 import ./omens { Influence, Luck, Omen, Outlook, Weights }
-import ./prose { Refusal }
+import ./prose { Refusal, citation_line }
 import ./sky { Body, Sky }
 
 pub data Character { name: Text, birthday: Day }
@@ -17,6 +18,12 @@ pub data Forecast {
   heeded: List<Influence>,
   text: Text,
   names: Names = Names {},
+}
+
+// A forecast doesn't record its omens, and her weights may have changed since she chose them. So
+// this searches its text for the omen's citation, with the names that the bodies had then.
+pub fn Forecast.cites(self, omen: Omen) -> Bool {
+  @text.contains(citation_line(cite_omen(omen, @names)))
 }
 
 // What she said on hearing how a day went. It's kept apart from the forecast, which it can't touch.

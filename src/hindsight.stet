@@ -125,11 +125,7 @@ fn overlooked(omens: [Omen], forecast: Forecast, report: Report, weights: Weight
   went_better = Int(report.outcome) > Int(forecast.luck)
 
   // A planet that's retrograde and at home is cited for both, though she heeds only one.
-  fitting = omens.filter(
-    omen => omen.is_fair() == went_better
-      and not forecast.text.contains(citation_line(cite_omen(omen, forecast.names)))
-  )
-
+  fitting = omens.filter(omen => omen.is_fair() == went_better and not forecast.cites(omen))
   unheeded = fitting.filter(omen => not forecast.heeded.has(omen.influence()))
   suspects = if unheeded.is_empty() { fitting } else { unheeded }
   suspects.max_by(omen => (report.topic == omen.topic(), weights.force(omen)))

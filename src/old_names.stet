@@ -28,8 +28,7 @@ pub fn read_out(book: Book, person: Character, kept: Forecast) -> Text {
 
   prove every position in book.sky.chart(kept.day) { book.sky.bodies.has(position.body) }
   prove every position in book.sky.chart(person.birthday) { book.sky.bodies.has(position.body) }
-  cited_omens = book.omens(person, kept.day)
-    .filter(omen => kept.text.contains(citation_line(cite_omen(omen, kept.names))))
+  cited_omens = book.omens(person, kept.day).filter(omen => kept.cites(omen))
   prove every omen in book.omens(person, kept.day) {
     if kept.text.contains(citation_line(cite_omen(omen, kept.names))) { cited_omens.has(omen) }
   }

@@ -5,7 +5,6 @@ import ./calendar { Day }
 import ./composing { compose }
 import ./lore { Topic }
 import ./omens { Luck, Omen }
-import ./prose { citation_line }
 
 // What a forecast's line on some topic holds, if it has one.
 pub type Mark = fair | ill | no_line
@@ -41,14 +40,12 @@ pub proof fn prospect_is_settled(
   }
 }
 
-// A forecast doesn't record its omens, and her weights may have changed since, so this finds them
-// again among the day's. It takes both tests: one influence may be behind several angles, and a
-// planet that's retrograde and at home has one citation for both.
+// Finds the omen behind the line on this topic among the day's. It has to be both heeded and cited:
+// one influence may be behind several angles, and a planet that's retrograde and at home has one
+// citation for both.
 fn read_prospect(written: Forecast, omens: [Omen], topic: Topic) -> Prospect {
   omen = omens.first_where(
-    omen => omen.topic() == topic
-      and written.heeded.has(omen.influence())
-      and written.text.contains(citation_line(cite_omen(omen, written.names)))
+    omen => omen.topic() == topic and written.heeded.has(omen.influence()) and written.cites(omen)
   ) else return Prospect { luck: written.luck, mark: :no_line }
 
   Prospect { luck: written.luck, mark: if omen.is_fair() { :fair } else { :ill } }
