@@ -2,6 +2,8 @@
 // she says what they're called now.
 import ./almanac { cite_omen, describe_renaming }
 import ./book { Book, Character, Forecast }
+import ./calendar { Day }
+import ./omens { Omen }
 import ./prose { citation_line }
 import ./sky { Body }
 
@@ -13,27 +15,62 @@ pub fn read_out(book: Book, person: Character, kept: Forecast) -> Text {
   // No citation is left with a name that the user would look up in vain, or take for another body.
   claim every omen in book.omens(person, kept.day) {
     if kept.text.contains(citation_line(cite_omen(omen, kept.names))) {
-      match omen {
-        :transit(contact) => is_explained(book, kept, contact.from.body, result)
-          and is_explained(book, kept, contact.to.body, result)
-        :retrograde(position) | :at_home(position) =>
-          is_explained(book, kept, position.body, result)
-      }
+      explains_bodies(book, kept, omen, result)
     }
   }
+
+  // This looks only at the sky's bodies, so its proof has to know that no omen involves another.
+  proof omens_involve_only_the_sky(book, person, kept.day)
 
   renamed =
     book.sky.bodies.filter(body => kept.names.of(body.first_name) != book.names.of(body.first_name))
   if renamed.is_empty() { return kept.text }
+  with_renaming_lines(book, kept, renamed, book.omens(person, kept.day))
+}
 
-  prove every position in book.sky.chart(kept.day) { book.sky.bodies.has(position.body) }
-  prove every position in book.sky.chart(person.birthday) { book.sky.bodies.has(position.body) }
-  cited_omens = book.omens(person, kept.day).filter(omen => kept.cites(omen))
-  prove every omen in book.omens(person, kept.day) {
-    if kept.text.contains(citation_line(cite_omen(omen, kept.names))) { cited_omens.has(omen) }
+// The forecast, and a line for each of the renamed bodies that it cites in one of its day's omens.
+fn with_renaming_lines(book: Book, kept: Forecast, renamed: [Body], omens: [Omen]) -> Text {
+  claim result.starts_with(kept.text)
+  claim every omen in omens {
+    every body in renamed {
+      if kept.cites(omen) and omen.involves(body) {
+        result.contains(renaming_line(book, kept, body))
+      }
+    }
   }
 
-  prove every omen in cited_omens {
+  cited = omens.filter(omen => kept.cites(omen))
+  var text = copy kept.text
+  for body in renamed {
+    if cited.any(omen => omen.involves(body)) { text.add(renaming_line(book, kept, body)) }
+  }
+
+  text
+}
+
+fn renaming_line(book: Book, kept: Forecast, body: Body) -> Text {
+  "  {describe_renaming(body, kept.names.of(body.first_name), book.names.of(body.first_name))}\n"
+}
+
+spec fn explains_bodies(book: Book, kept: Forecast, omen: Omen, reply: Str) -> Bool {
+  match omen {
+    :transit(contact) => is_explained(book, kept, contact.from.body, reply)
+      and is_explained(book, kept, contact.to.body, reply)
+    :retrograde(position) | :at_home(position) => is_explained(book, kept, position.body, reply)
+  }
+}
+
+// The forecast has the body under its present name, or the reply says what it's called now.
+spec fn is_explained(book: Book, kept: Forecast, body: Body, reply: Str) -> Bool {
+  has_same_name(book, kept, body) or reply.contains(renaming_line(book, kept, body))
+}
+
+spec fn has_same_name(book: Book, kept: Forecast, body: Body) -> Bool {
+  kept.names.of(body.first_name) == book.names.of(body.first_name)
+}
+
+proof fn omens_involve_only_the_sky(book: Book, person: Character, day: Day) {
+  claim every omen in book.omens(person, day) {
     match omen {
       :transit(contact) =>
         book.sky.bodies.has(contact.from.body) and book.sky.bodies.has(contact.to.body)
@@ -41,35 +78,7 @@ pub fn read_out(book: Book, person: Character, kept: Forecast) -> Text {
     }
   }
 
-  var text = copy kept.text
-  for index, body in renamed {
-    invariant every done in renamed[..index] {
-      if cited_omens.any(omen => omen.involves(done)) {
-        text.contains(renaming_line(book, kept, done))
-      }
-    }
-
-    if cited_omens.any(omen => omen.involves(body)) { text.add(renaming_line(book, kept, body)) }
-  }
-
-  prove every omen in cited_omens {
-    every body in book.sky.bodies {
-      if omen.involves(body) { is_explained(book, kept, body, text) }
-    }
-  }
-
-  text
-}
-
-spec fn has_same_name(book: Book, kept: Forecast, body: Body) -> Bool {
-  kept.names.of(body.first_name) == book.names.of(body.first_name)
-}
-
-fn renaming_line(book: Book, kept: Forecast, body: Body) -> Text {
-  "  {describe_renaming(body, kept.names.of(body.first_name), book.names.of(body.first_name))}\n"
-}
-
-// The forecast has the body under its present name, or the reply says what it's called now.
-spec fn is_explained(book: Book, kept: Forecast, body: Body, reply: Str) -> Bool {
-  has_same_name(book, kept, body) or reply.contains(renaming_line(book, kept, body))
+  // Each omen comes from these two charts.
+  prove every position in book.sky.chart(day) { book.sky.bodies.has(position.body) }
+  prove every position in book.sky.chart(person.birthday) { book.sky.bodies.has(position.body) }
 }
