@@ -4,8 +4,9 @@ import ./almanac { cite_place }
 import ./book { Advice, Book, Character }
 import ./calendar { Day, max_year }
 import ./conditions { Condition, all_hold, everyone_concerned }
-import ./forecasts { check_born, forecast }
+import ./forecasts { check_born, write_down }
 import ./lore { Topic }
+import ./old_names { read_out }
 import ./prose { columns, paragraph }
 import ./prospects { Prospect, prospect }
 import ./search {
@@ -91,7 +92,8 @@ pub fn recommend(
     text: announce(book, occasion, people, day) + justify(book, conditions, day),
   }
 
-  give(edit book, advice, concerned, [day])
+  stand_by(edit book, advice, concerned, [day])
+  with_forecasts(book, advice, concerned, [day])
 }
 
 fn conditions_for(
@@ -164,7 +166,9 @@ pub fn dangerous_week(edit book: Book, person: Character, asked: [Condition]) ->
   }
 
   advice = Advice { names: [person.name], day: start, text }
-  give(edit book, advice, concerned, week_from(start))
+  week = week_from(start)
+  stand_by(edit book, advice, concerned, week)
+  with_forecasts(book, advice, concerned, week)
 }
 
 fn warn(book: Book, person: Character, start: Day) -> Text {
@@ -262,7 +266,7 @@ pub fn plan(edit book: Book, quest: Quest, party: [Character], asked: [Condition
 
   prove every person in concerned { book.knows(person) }
   prove have_own_names(concerned)
-  _ = give(edit book, advice, concerned, days)
+  stand_by(edit book, advice, concerned, days)
   advice.text
 }
 
@@ -303,16 +307,16 @@ fn no_stretch(quest: Quest) -> Text {
   )
 }
 
-// Keeps the advice, and returns its text and then these people's forecasts for these days. She
-// stands by a forecast, so no later lesson can undo the advice.
-fn give(edit book: Book, advice: Advice, people: [Character], days: [Day]) -> Text {
+// Keeps the advice, and these people's forecasts for these days. She never changes a forecast, so
+// no later lesson can undo the advice.
+fn stand_by(edit book: Book, advice: Advice, people: [Character], days: [Day]) {
   proved require every person in people {
     every day in days { person.birthday <= day }
   }
 
   claim book.follows(old book) and book.today == (old book).today
   claim book.advice.has(advice)
-  claim succeeds and result.starts_with(advice.text)
+  claim succeeds
   claim every person in people {
     every day in days { book.is_settled(person, day) }
   }
@@ -335,7 +339,6 @@ fn give(edit book: Book, advice: Advice, people: [Character], days: [Day]) -> Te
   }
 
   book.keep_advice(advice)
-  var text = copy advice.text
   for person in people {
     for day in days {
       invariant if have_own_names(people) {
@@ -354,7 +357,24 @@ fn give(edit book: Book, advice: Advice, people: [Character], days: [Day]) -> Te
         }
       }
 
-      text.add("\n" + forecast(edit book, person, day))
+      write_down(edit book, person, day)
+    }
+  }
+}
+
+// The advice, and then the forecasts that she kept for it.
+fn with_forecasts(book: Book, advice: Advice, people: [Character], days: [Day]) -> Text {
+  proved require every person in people {
+    every day in days { book.is_settled(person, day) }
+  }
+
+  claim result.starts_with(advice.text)
+
+  var text = copy advice.text
+  for person in people {
+    for day in days {
+      kept = book.forecast_for(person.name, day) else panic("`stand_by` has kept it")
+      text.add("\n" + read_out(book, person, kept))
     }
   }
 

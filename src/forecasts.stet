@@ -27,7 +27,7 @@ pub fn forecast(edit book: Book, person: Character, day: Day) -> Text {
     book.forecast_for(person.name, day)?.luck == (old book).luck(person, day)
   }
 
-  // Writing it down changes nobody's luck or prospects, so the advice that led to it stays true.
+  // Writing it down changes nobody's luck or prospects.
   claim every other: Character {
     if other == person or other.name != person.name {
       every date: Day { book.luck(other, date) == (old book).luck(other, date) }
@@ -49,6 +49,32 @@ pub fn forecast(edit book: Book, person: Character, day: Day) -> Text {
   written = compose(book, person, day)
   book.keep_forecast(written)
   written.text
+}
+
+// Keeps this day's forecast without giving it, unless she has one already.
+pub fn write_down(edit book: Book, person: Character, day: Day) {
+  proved require person.birthday <= day
+
+  claim book.follows(old book) and book.is_settled(person, day)
+
+  // Writing it down changes nobody's luck or prospects, so the advice that led to it stays true.
+  claim every other: Character {
+    if other == person or other.name != person.name {
+      every date: Day { book.luck(other, date) == (old book).luck(other, date) }
+    }
+  }
+
+  claim every other: Character {
+    if other == person or other.name != person.name {
+      every date: Day {
+        every topic: Topic {
+          prospect(book, other, date, topic) == prospect(old book, other, date, topic)
+        }
+      }
+    }
+  }
+
+  if book.forecast_for(person.name, day) is none { book.keep_forecast(compose(book, person, day)) }
 }
 
 pub fn check_born(book: Book, person: Character, day: Day) {
