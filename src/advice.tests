@@ -2,6 +2,7 @@ import ./citations { check_citations, row_for, typed }
 import ./conditions { Example, example_book, looks_like }
 import ./helpers { new_book, session, tell, unwrapped }
 import ./omens { Luck }
+import ./search { bad_days, best_day, week_from, worst_week }
 
 fn when(examples: [Example]) -> Text { "when " + examples.map(each => each.wording).join(", ") }
 

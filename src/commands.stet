@@ -1,10 +1,10 @@
 // Turns a line that the user typed into her reply.
-import ./advice
 import ./almanac
 import ./book { Book, Character }
 import ./calendar { Day }
 import ./compatibility
 import ./conditions { is_unambiguous, split_conditions }
+import ./day_advice
 import ./forecasts
 import ./hindsight
 import ./parsing {
@@ -13,7 +13,9 @@ import ./parsing {
 }
 import ./prose { Refusal, columns, paragraph }
 import ./renaming
+import ./stretch_advice
 import ./temperament
+import ./week_advice
 
 const help = """
   The sky
@@ -91,18 +93,18 @@ pub fn respond(edit book: Book, line: [u8]) -> Text {
 
 fn obey(edit book: Book, words: [Str]) -> Text {
   // A search is handed every name and every condition that was read from the line.
-  claim before advice.recommend(_, _, people, asked) {
+  claim before day_advice.recommend(_, _, people, asked) {
     last characters returned named
       and named == people
       and last split_conditions returned parts
       and parts.1 == asked
   }
 
-  claim before advice.dangerous_week(_, _, asked) {
+  claim before week_advice.dangerous_week(_, _, asked) {
     last split_conditions returned parts and parts.1 == asked
   }
 
-  claim before advice.plan(_, quest, party, asked) {
+  claim before stretch_advice.plan(_, quest, party, asked) {
     last split_quest returned opening
       and opening.0 == quest
       and last characters returned named
@@ -132,20 +134,20 @@ fn obey(edit book: Book, words: [Str]) -> Text {
     "wedding" => {
       (names, asked) = split_conditions(book, rest)
       (one, other) = couple(book, names)
-      advice.recommend(edit book, :wedding, [one, other], asked)
+      day_advice.recommend(edit book, :wedding, [one, other], asked)
     }
     "lucky" => {
       (names, asked) = split_conditions(book, rest)
-      advice.recommend(edit book, :lucky_day, characters(book, names), asked)
+      day_advice.recommend(edit book, :lucky_day, characters(book, names), asked)
     }
     "danger" => {
       (name, asked) = split_conditions(book, rest)
-      advice.dangerous_week(edit book, character(book, name), asked)
+      week_advice.dangerous_week(edit book, character(book, name), asked)
     }
     "best" | "worst" => {
       (quest, after_for) = split_quest(words)
       (names, asked) = split_conditions(book, after_for, allows_starting: true)
-      advice.plan(edit book, quest, characters(book, names), asked)
+      stretch_advice.plan(edit book, quest, characters(book, names), asked)
     }
     "happened" => hindsight.account_for(edit book, report(book, rest))
     "history" if rest.is_empty() => hindsight.history(book, book.characters)
