@@ -1,7 +1,7 @@
-import ./citations { check_citations, row_for, typed }
-import ./conditions { Example, example_book, looks_like }
-import ./helpers { new_book, session, tell, unwrapped }
+import ./drawn { Example }
+import ./helpers { book_of_six, example_book, new_book, session, tell, typed }
 import ./omens { Luck }
+import ./printed { check_citations, looks_like, row_for, unwrapped }
 import ./search { bad_days, best_day, week_from, worst_week }
 
 fn when(examples: [Example]) -> Text { "when " + examples.map(each => each.wording).join(", ") }
@@ -98,12 +98,6 @@ test "no day has fairer omens than the one that she picks" {
     other = book.outlook(person, day)
     expect other.fair - other.ill <= best.fair - best.ill
   }
-}
-
-fn book_of_six() -> Book {
-  var book = example_book()
-  _ = tell(edit book, "born Ada 960-1-9\nborn Bram 981-7-30\nborn Cleo 955-12-1")
-  book
 }
 
 test "a lucky day is good for everyone who was named, and comes with each one's forecast" {

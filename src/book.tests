@@ -1,4 +1,5 @@
-import ./helpers { as_written, new_book, tell }
+import ./helpers { learned_book, new_book, tell }
+import ./printed { as_written }
 
 // A book that an earlier version saved, and what that version replied to each line after a "> ". On
 // those dates, each body is at home, each planet is retrograde and both moons show every phase.
@@ -25,11 +26,8 @@ test "someone with a forecast stays, even if the file was edited to give them a 
   expect book == before
 }
 
-// An earlier version saved this too. She learned a lesson after making its four forecasts.
-const learned_book: [u8] = embed "golden/learned_book.json"
-
 test "a stretch counts an old book's forecasts as she wrote them" {
-  var book = json.decode_saved<Book>(learned_book)
+  var book = learned_book()
   expect tell(edit book, "worst 4 days of wealth for Mira when starting tomorrow") == """
     The worst time for Mira to begin 4 days of wealth is 10 Frostwake 1000.
       It scores 5, and meets every condition: starting tomorrow.
@@ -54,7 +52,7 @@ test "a stretch counts an old book's forecasts as she wrote them" {
 }
 
 test "an old book's bodies can be renamed, and keep their lessons and their marks" {
-  var book = json.decode_saved<Book>(learned_book)
+  var book = learned_book()
   line = "worst 4 days of wealth for Mira when starting tomorrow"
   stretch = tell(edit book, line)
   history = tell(edit book, "history")

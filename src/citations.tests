@@ -1,79 +1,8 @@
-// Checks her printed words as a doubting user would: by looking up each body that she cites in the
-// table that the `sky` command prints, and working out each angle again.
-import ./book { Book }
+// Looks up each body that she cites in the table that the `sky` command prints, and works out each
+// angle again.
 import ./calendar { Day }
-import ./helpers { new_book, tell }
-
-pub fn typed(day: Day) -> Text {
-  "{day.floor_div(360)}-{day.floor_mod(360) / 30 + 1}-{day.floor_mod(30) + 1}"
-}
-
-// The table's row for a body, with single spaces.
-pub fn row_for(book: Book, body: Str, day: Day) -> Text {
-  var scratch = copy book
-  rows = tell(edit scratch, "sky {typed(day)}").lines().map(row => row.words().list().join(" "))
-  rows.first_where(row => row.starts_with("{body} ")) else panic("there's no body called {body}")
-}
-
-pub fn is_angle(from: Int, aspect: Str, to: Int) -> Bool {
-  angles: List<(Str, Int)> = [
-    ("conjunct", 0),
-    ("sextile", 60),
-    ("square", 90),
-    ("trine", 120),
-    ("opposite", 180),
-  ]
-  (_, exact) = angles.first_where(((name, _)) => name == aspect) else panic("{aspect} is no angle")
-  [-5, -4, -3, -2, -1, 0, 1, 2, 3, 4, 5].any(
-    off => (from + exact + off).floor_mod(360) == to or (to + exact + off).floor_mod(360) == from
-  )
-}
-
-// Checks every citation in the text, and returns how many there were. A body is looked up on `day`,
-// unless one of the labels comes before it, as in "birth Ulmoth at 12°".
-pub fn check_citations(book: Book, text: Str, day: Day, labels: [(Str, Day)] = []) -> Int {
-  var count = 0
-  for line in text.lines() {
-    citation = line.strip_prefix("    (")?.strip_suffix(")") else continue
-    count += 1
-    if citation.cut_text(" constellations: ") is (element, some(bodies)) {
-      for body in bodies.split_text(", ") {
-        check_element(book, body, element.trim_prefix("in "), day)
-      }
-
-      continue
-    }
-
-    (subject, some(predicate)) = citation.cut_text(" is ") else panic("can't read {line}")
-    (degree, row) = check_body(book, subject, day, labels)
-    if predicate.cut_text("in the ") is (motion, some(place)) {
-      expect row.contains("° in the " + place.trim_suffix(", its home"))
-      expect row.contains("retrograde") == (motion == "retrograde ")
-      expect row.contains("at home") == place.ends_with(", its home")
-    } else {
-      (aspect, some(object)) = predicate.cut(' ') else panic("can't read {line}")
-      expect is_angle(degree, aspect, check_body(book, object, day, labels).0)
-    }
-  }
-
-  count
-}
-
-fn check_body(book: Book, phrase: Str, day: Day, labels: [(Str, Day)]) -> (Int, Text) {
-  (label, labeled_day) =
-    labels.first_where(((label, _)) => phrase.starts_with(label)) else ("", day)
-  [body, "at", degree] = phrase.trim_prefix(label).words().list() else panic("can't read {phrase}")
-  row = row_for(book, body, labeled_day)
-  expect row.contains(" {degree} ")
-  (degree.trim_suffix("°").to_int() else panic("can't read {phrase}"), row)
-}
-
-fn check_element(book: Book, body: Str, element: Str, day: Day) {
-  row = row_for(book, body, day)
-  expect book.sky.constellations.any(
-    each => row.contains(each.name) and each.sign.element.name == element
-  )
-}
+import ./helpers { new_book, tell, typed }
+import ./printed { check_citations }
 
 test "a birth chart cites only what was there" (seed: Int, birthday: Day) {
   var book = new_book(seed)

@@ -1,73 +1,12 @@
-import ./citations { is_angle, row_for, typed }
-import ./helpers { new_book, tell }
+import ./drawn { Example }
+import ./helpers { example_book, new_book, read_conditions, tell }
 import ./lore { Figure }
-
-fn read(book: Book, text: Str, allows_starting: Bool = false) -> List<Condition> {
-  parse_all(book, text.words().list(), allows_starting)
-}
-
-fn degree_in(row: Str) -> Int {
-  row.cut_text("°").0.cut_last(' ').1?.to_int() else panic("there's no degree in {row}")
-}
-
-// Conditions for the sky of seed 7, each with a way to check it against what she prints.
-pub table Example | wording: Str {
-  month           | "in seedwake"
-  not_month       | "not in 3"
-  after           | "after 1000-6-1"
-  before          | "before 1 Haymere 1000"
-  sign            | "Eskai is in the Iron Mask"
-  not_sign        | "the moon not in heron"
-  home            | "Haliel at home"
-  retrograde      | "Orrara retrograde"
-  direct          | "Druara direct"
-  not_direct      | "not Ulmoth direct"
-  phase           | "moon waxing"
-  angle           | "Haliel trine sun"
-  no_angle        | "moon is not square Eskai"
-  luck            | "good for Pip"
-  no_luck         | "not bad for pip"
-}
-
-pub fn example_book() -> Book {
-  var book = new_book(7)
-  _ = tell(edit book, "born Mira 974-3-17\nborn Tobin 971-11-2\nborn Pip 990-5-5")
-  book
-}
-
-pub fn Example.looks_met(self, book: Book, day: Day) -> Bool {
-  match self {
-    :month => typed(day).contains("-3-")
-    :not_month => not typed(day).contains("-3-")
-    :after => day > 360_150
-    :before => day < 360_180
-    :sign => row_for(book, "Eskai", day).contains("Iron Mask")
-    :not_sign => not row_for(book, "Haliel", day).contains("Heron")
-    :home => row_for(book, "Haliel", day).contains("at home")
-    :retrograde => row_for(book, "Orrara", day).contains("retrograde")
-    :direct => not row_for(book, "Druara", day).contains("retrograde")
-    :not_direct => row_for(book, "Ulmoth", day).contains("retrograde")
-    :phase => row_for(book, "Haliel", day).contains("waxing")
-    :angle => looks_at_angle(book, day, "Haliel", "trine", "Ishara")
-    :no_angle => not looks_at_angle(book, day, "Haliel", "square", "Eskai")
-    :luck => looks_like(book, day, "Pip", "good")
-    :no_luck => not looks_like(book, day, "Pip", "bad")
-  }
-}
-
-fn looks_at_angle(book: Book, day: Day, one: Str, aspect: Str, other: Str) -> Bool {
-  is_angle(degree_in(row_for(book, one, day)), aspect, degree_in(row_for(book, other, day)))
-}
-
-pub fn looks_like(book: Book, day: Day, name: Str, luck: Str) -> Bool {
-  var scratch = copy book
-  tell(edit scratch, "forecast {name} {typed(day)}").contains(": a {luck} day.")
-}
+import ./printed { degree_in, row_for }
 
 test "each condition is met on just the days when her printed sky and forecasts say so" {
   book = example_book()
   example = each(Example.all)
-  [condition] = read(book, example.wording) else panic("it should be one condition")
+  [condition] = read_conditions(book, example.wording) else panic("it should be one condition")
   days = List.filled_by(360, day => 360_000 + day)
   for day in days {
     expect condition.is_met(book, day) == example.looks_met(book, day)
@@ -89,7 +28,7 @@ test "a phase that's printed or asked for goes by how far the moon is ahead of t
     for phase in ["new", "waxing", "full", "waning"] {
       is_due = phase == phase_at(lead)
       expect row.replace(",", "").words().has(phase) == is_due
-      expect read(book, "{moon} {phase}")[0].is_met(book, day) == is_due
+      expect read_conditions(book, "{moon} {phase}")[0].is_met(book, day) == is_due
     }
   }
 
@@ -104,15 +43,15 @@ table phase_at(degrees_ahead: Int) -> Str {
 }
 
 test "conditions are joined by commas or and" {
-  conditions = read(example_book(), "moon full,in 3, and sun direct AND not in 4")
+  conditions = read_conditions(example_book(), "moon full,in 3, and sun direct AND not in 4")
   expect conditions.map(each => each.wording) == ["moon full", "in 3", "sun direct", "not in 4"]
 }
 
 test "each of many conditions is read as it would be alone" (examples: List<Example>) {
   book = example_book()
   wordings = (examples + Example.all).map(example => example.wording)
-  expect read(book, wordings.join(each(", ", ",", " and ", ", and ")))
-    == wordings.flat_map(wording => read(book, wording))
+  expect read_conditions(book, wordings.join(each(", ", ",", " and ", ", and ")))
+    == wordings.flat_map(wording => read_conditions(book, wording))
 }
 
 test "each body, constellation, angle, month and person is read as the one that was named" {
@@ -141,8 +80,8 @@ test "each body, constellation, angle, month and person is read as the one that 
   }
 
   for (wording, fact) in cases {
-    expect read(book, wording) == [Condition { fact, wording }]
-    expect read(book, "not {wording}")
+    expect read_conditions(book, wording) == [Condition { fact, wording }]
+    expect read_conditions(book, "not {wording}")
       == [Condition { fact, is_wanted: false, wording: "not {wording}" }]
   }
 }
@@ -173,10 +112,10 @@ test "each title that she prints means what that body's name does, in any condit
       title = before_degree[1..before_degree.size - 1].join(" ")
       bare = title.trim_prefix("the ")
       for shape in shapes_for(book, body) {
-        by_name = read(book, shape.replace("BODY", body.first_name))[0]
+        by_name = read_conditions(book, shape.replace("BODY", body.first_name))[0]
         for spelling in [title, bare, title.upper_ascii(), bare.lower_ascii()] {
           wording = shape.replace("BODY", spelling)
-          expect read(book, wording) == [Condition { ..by_name, wording }]
+          expect read_conditions(book, wording) == [Condition { ..by_name, wording }]
         }
       }
     }
@@ -190,7 +129,7 @@ test "a title that no body in this sky has is never taken for another's" (seed: 
   for figure in Figure.all {
     if book.sky.bodies.any(body => body.figure == figure) { continue }
     for shape in shapes_for(book, book.sky.bodies[1]) {
-      expect read(book, shape.replace("BODY", figure.title)) fails Refusal { .. }
+      expect read_conditions(book, shape.replace("BODY", figure.title)) fails Refusal { .. }
     }
   }
 }
@@ -202,21 +141,23 @@ test "a renamed body is read by its new name and its title, and no longer by its
   // Most of these are also words of a condition, a title or a date.
   name = each("Lunara", "Great", "dark", "Tax", "Hand", "Full", "at", "trine", "Good", "Tomorrow")
   shapes = shapes_for(book, body)
-  meanings = shapes.map(shape => read(book, shape.replace("BODY", body.first_name))[0])
+  meanings = shapes.map(shape => read_conditions(book, shape.replace("BODY", body.first_name))[0])
   book.rename(body, name)
   for index, shape in shapes {
-    expect read(book, shape.replace("BODY", body.first_name)) fails Refusal { .. }
+    expect read_conditions(book, shape.replace("BODY", body.first_name)) fails Refusal { .. }
     for spelling in [name.upper_ascii(), name.lower_ascii(), "{body.figure.title}"] {
       wording = shape.replace("BODY", spelling)
-      expect read(book, wording) == [Condition { ..meanings[index], wording }]
-      expect read(book, "starting {wording}", allows_starting: true)[0].fact == meanings[index].fact
+      expect read_conditions(book, wording) == [Condition { ..meanings[index], wording }]
+      expect read_conditions(book, "starting {wording}", allows_starting: true)[0].fact
+        == meanings[index].fact
     }
   }
 }
 
 test "the moon is the great one, even under a sky that has two" {
   book = new_book(1)
-  expect read(book, "the moon full, Moon opposite sun").map(each => each.fact.bodies()[0].figure)
+  expect read_conditions(book, "the moon full, Moon opposite sun")
+      .map(each => each.fact.bodies()[0].figure)
     == [:moon, :moon]
 }
 
@@ -244,24 +185,24 @@ test "a condition that she can't read is never skipped" {
     "sun trine great",
     "sun trine great moon tonight",
   )
-  expect read(example_book(), "in 3, {bad}") fails Refusal { .. }
+  expect read_conditions(example_book(), "in 3, {bad}") fails Refusal { .. }
 }
 
 test "starting marks just its own condition, and leaves its meaning alone" {
   book = example_book()
   example = each(Example.all)
-  plain = read(book, example.wording)[0]
+  plain = read_conditions(book, example.wording)[0]
   wording = "{each("starting", "STARTING")} {example.wording}"
-  expect read(book, "{wording}, {example.wording}", allows_starting: true)
+  expect read_conditions(book, "{wording}, {example.wording}", allows_starting: true)
     == [Condition { ..plain, is_for_start: true, wording }, plain]
-  expect read(book, wording) fails Refusal { .. }
+  expect read_conditions(book, wording) fails Refusal { .. }
 }
 
 test "starting takes a date in any of its forms" {
   wording = "starting {each("tomorrow", "Tomorrow", "1000-1-2", "2 Frostwane 1000")}"
-  expect read(example_book(), wording, allows_starting: true)
+  expect read_conditions(example_book(), wording, allows_starting: true)
     == [Condition { fact: :on(360_001), is_for_start: true, wording }]
-  expect read(example_book(), wording) fails Refusal { .. }
+  expect read_conditions(example_book(), wording) fails Refusal { .. }
 }
 
 test "starting has to come first, and be followed by a condition or a date" {
@@ -274,7 +215,7 @@ test "starting has to come first, and be followed by a condition or a date" {
     "not starting moon full",
     "tomorrow",
   )
-  expect read(example_book(), bad, allows_starting: true) fails Refusal {
+  expect read_conditions(example_book(), bad, allows_starting: true) fails Refusal {
     message: "I can't read the condition \"{bad}\". Say help for those I can.",
   }
 }

@@ -1,5 +1,5 @@
-import ./citations { is_angle, typed }
-import ./helpers { new_book, session, tell, unwrapped }
+import ./helpers { new_book, session, tell, typed }
+import ./printed { is_angle, unwrapped }
 
 // Under this sky, she foretells Mira a mixed day.
 fn book_with_forecast() -> Book {

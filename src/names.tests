@@ -1,5 +1,6 @@
 import ./book { Book }
-import ./helpers { as_written, new_book, tell, unwrapped }
+import ./helpers { new_book, tell }
+import ./printed { as_written, unwrapped }
 
 // Gives each body its first name and a Q. That leaves them in the same alphabetical order.
 fn rename_all(edit book: Book) {

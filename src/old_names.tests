@@ -1,6 +1,6 @@
 import json
+import ./drawn { Attempt }
 import ./helpers { new_book, session, tell }
-import ./renaming { Attempt }
 
 test "a forecast is followed by the new names of the bodies that it cites, while they differ" {
   var book = new_book(7)

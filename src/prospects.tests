@@ -1,22 +1,7 @@
 import ./book { Account }
-import ./citations { typed }
-import ./helpers { new_book, tell }
+import ./helpers { new_book, tell, typed }
 import ./omens { Influence, Manner }
-import ./prose { capitalized }
-import ./sayings { promises, warnings }
-
-// Reads a forecast as a user would, by its headline and its sayings, and not by its citations.
-pub fn as_printed(text: Str, topic: Topic) -> Prospect {
-  luck =
-    Luck.all.first_where(luck => text.contains(": a {luck} day.\n")) else panic("can't read {text}")
-  (_, some(rest)) = text.cut_text("\n  {capitalized(topic.name)}: ")
-    else return Prospect { luck, mark: :no_line }
-
-  words = rest.cut('\n').0
-  is_promise = promises(topic).lines().has(words)
-  expect is_promise != warnings(topic).lines().has(words)
-  Prospect { luck, mark: if is_promise { :fair } else { :ill } }
-}
+import ./printed { as_printed }
 
 test "a prospect is what the forecast says, before it's made and whatever she learns after" (
   seed: Int,

@@ -1,7 +1,8 @@
-import ./conditions { split_conditions }
-import ./helpers { as_written, new_book, session, tell }
+import ./drawn { Attempt, words_to_try }
+import ./helpers { new_book, read_conditions, session, tell }
 import ./lore { Topic }
 import ./omens { Luck }
+import ./printed { as_written }
 
 test "she uses and takes the new name, and no longer takes the old one" {
   var book = new_book(7)
@@ -356,27 +357,8 @@ test "a lesson is learned under a new name" {
       """
 }
 
-// Asks to give one of the bodies a word that is, was or could be some body's name or title.
-pub data Attempt { body: u8, word: u8, is_shouted: Bool }
-
-fn words_to_try(book: Book) -> List<Text> {
-  others: List<Text> = ["Lunara", "X", "Sun", "Moon", "Bride", "Piper", "Great", "Birth"]
-  book.sky.bodies.map(body => body.first_name) + others
-}
-
-// Returns the body, and the name that she gave it unless she refused.
-pub fn Attempt.make(self, edit book: Book) -> (Body, Text?) {
-  body = book.sky.bodies[Int(@body) % book.sky.bodies.size]
-  words = words_to_try(book)
-  word = words[Int(@word) % words.size]
-  name = if @is_shouted { word.upper_ascii() } else { word }
-  reply = tell(edit book, "rename {body.figure.title} to {name}")
-  (body, if reply.ends_with(" is now called {name}.\n") { name } else { none })
-}
-
 fn body_meant(book: Book, phrase: Str) -> Body? {
-  line = "when {phrase} direct"
-  conditions = split_conditions(book, line.words().list()).1 catch _ { return none }
+  conditions = read_conditions(book, "{phrase} direct") catch _ { return none }
   conditions[0].fact.bodies()[0]
 }
 

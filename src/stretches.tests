@@ -1,8 +1,7 @@
-import ./citations { typed }
-import ./conditions { Example, example_book, looks_like, split_conditions }
-import ./helpers { new_book, tell, unwrapped }
+import ./drawn { Example }
+import ./helpers { example_book, new_book, read_conditions, tell, typed }
 import ./omens { Luck }
-import ./prospects { as_printed }
+import ./printed { as_printed, looks_like, unwrapped }
 
 // A slow model of the score, which goes by the words of the forecasts that she would give.
 fn printed_score(book: Book, party: [Character], topic: Topic, day: Day) -> Int {
@@ -45,8 +44,8 @@ test "she finds the stretch that trying each one by her printed words would" (
   }
 
   fitting.sort_by(each => (if quest.aim == :best { -each.score } else { each.score }, each.start))
-  line = "when starting {starting.wording}, {lasting.wording}"
-  asked = split_conditions(book, line.words().list(), allows_starting: true).1
+  wordings = "starting {starting.wording}, {lasting.wording}"
+  asked = read_conditions(book, wordings, allows_starting: true)
   expect find_stretch(book, quest, party, asked) == fitting.first()
 }
 

@@ -1,7 +1,7 @@
 import ./calendar { Day }
-import ./citations { typed }
-import ./helpers { new_book, session, tell, unwrapped }
-import ./renaming { Attempt }
+import ./drawn { Attempt }
+import ./helpers { new_book, session, tell, typed }
+import ./printed { unwrapped }
 
 test "a new name neither turns an angle around nor makes her read another" {
   var book = new_book(7)
