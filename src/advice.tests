@@ -10,7 +10,7 @@ fn suits_wedding(book: Book, examples: [Example], day: Day) -> Bool {
   examples.all(example => example.looks_met(book, day))
     and looks_like(book, day, "Mira", "good")
     and looks_like(book, day, "Tobin", "good")
-    and not row_for(book, "Quileth", day).contains("retrograde")
+    and not row_for(book, "Quileth", day).remarks.has("retrograde")
 }
 
 test "a wedding day meets all that was asked, and is refused only if there's none" (

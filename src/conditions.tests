@@ -1,7 +1,7 @@
 import ./drawn { Example }
 import ./helpers { example_book, new_book, read_conditions, tell }
 import ./lore { Figure }
-import ./printed { degree_in, row_for }
+import ./printed { row_for }
 
 test "each condition is met on just the days when her printed sky and forecasts say so" {
   book = example_book()
@@ -22,12 +22,11 @@ test "a phase that's printed or asked for goes by how far the moon is ahead of t
   var leads = Set<Int>()
   for day in 0..1500 {
     row = row_for(book, moon, day)
-    lead =
-      (degree_in(row) - degree_in(row_for(book, book.sky.bodies[0].first_name, day))).floor_mod(360)
+    lead = (row.degree - row_for(book, book.sky.bodies[0].first_name, day).degree).floor_mod(360)
     leads.add(lead)
     for phase in ["new", "waxing", "full", "waning"] {
       is_due = phase == phase_at(lead)
-      expect row.replace(",", "").words().has(phase) == is_due
+      expect row.remarks.has(phase) == is_due
       expect read_conditions(book, "{moon} {phase}")[0].is_met(book, day) == is_due
     }
   }
@@ -108,8 +107,7 @@ test "each title that she prints means what that body's name does, in any condit
     book = new_book(seed)
     for body in book.sky.bodies {
       figures.add(body.figure)
-      before_degree = row_for(book, body.first_name, 0).cut_text("°").0.words().list()
-      title = before_degree[1..before_degree.size - 1].join(" ")
+      title = row_for(book, body.first_name, 0).title
       bare = title.trim_prefix("the ")
       for shape in shapes_for(book, body) {
         by_name = read_conditions(book, shape.replace("BODY", body.first_name))[0]

@@ -2,7 +2,7 @@
 import ./book { Book }
 import ./calendar { Day }
 import ./helpers { tell, typed }
-import ./printed { degree_in, is_angle, looks_like, row_for }
+import ./printed { is_angle, looks_like, row_for }
 import ./sky { Body }
 
 // Conditions for the sky of seed 7, each with a way to check it against what she prints.
@@ -30,13 +30,13 @@ pub fn Example.looks_met(self, book: Book, day: Day) -> Bool {
     :not_month => not typed(day).contains("-3-")
     :after => day > 360_150
     :before => day < 360_180
-    :sign => row_for(book, "Eskai", day).contains("Iron Mask")
-    :not_sign => not row_for(book, "Haliel", day).contains("Heron")
-    :home => row_for(book, "Haliel", day).contains("at home")
-    :retrograde => row_for(book, "Orrara", day).contains("retrograde")
-    :direct => not row_for(book, "Druara", day).contains("retrograde")
-    :not_direct => row_for(book, "Ulmoth", day).contains("retrograde")
-    :phase => row_for(book, "Haliel", day).contains("waxing")
+    :sign => row_for(book, "Eskai", day).constellation == "Iron Mask"
+    :not_sign => row_for(book, "Haliel", day).constellation != "Amber Heron"
+    :home => row_for(book, "Haliel", day).remarks.has("at home")
+    :retrograde => row_for(book, "Orrara", day).remarks.has("retrograde")
+    :direct => not row_for(book, "Druara", day).remarks.has("retrograde")
+    :not_direct => row_for(book, "Ulmoth", day).remarks.has("retrograde")
+    :phase => row_for(book, "Haliel", day).remarks.has("waxing")
     :angle => looks_at_angle(book, day, "Haliel", "trine", "Ishara")
     :no_angle => not looks_at_angle(book, day, "Haliel", "square", "Eskai")
     :luck => looks_like(book, day, "Pip", "good")
@@ -45,7 +45,7 @@ pub fn Example.looks_met(self, book: Book, day: Day) -> Bool {
 }
 
 fn looks_at_angle(book: Book, day: Day, one: Str, aspect: Str, other: Str) -> Bool {
-  is_angle(degree_in(row_for(book, one, day)), aspect, degree_in(row_for(book, other, day)))
+  is_angle(row_for(book, one, day).degree, aspect, row_for(book, other, day).degree)
 }
 
 // Asks to give one of the bodies a word that is, was or could be some body's name or title.

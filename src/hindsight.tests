@@ -1,5 +1,5 @@
 import ./helpers { new_book, session, tell, typed }
-import ./printed { is_angle, unwrapped }
+import ./printed { is_angle, printed_sky, unwrapped }
 
 // Under this sky, she foretells Mira a mixed day.
 fn book_with_forecast() -> Book {
@@ -198,31 +198,21 @@ test "a kind that she didn't go by comes first, even if it's off the topic that 
     .contains("matters of travel:\n    (Haliel at 144° is square birth Druara at 58°)\n")
 }
 
-// The name and degree of each body in the table that `sky` prints, and the rest of its row.
-fn printed_sky(edit book: Book, date: Str) -> List<(Text, Int, Text)> {
-  tell(edit book, "sky {date}").lines()[1..].map(row => {
-    (head, some(rest)) = row.cut_text("°") else panic("can't read {row}")
-    [name, .., degree] = head.words().list() else panic("can't read {row}")
-    ("{name}", degree.to_int() else panic("can't read {row}"), "{rest}")
-  })
-}
-
 // How the citation of each fair or each ill omen begins, going by the tables that she prints.
-fn printed_omens(edit book: Book, birthday: Str, are_fair: Bool) -> List<Text> {
-  birth_chart = printed_sky(edit book, birthday)
+fn printed_omens(book: Book, birthday: Day, are_fair: Bool) -> List<Text> {
+  birth_chart = printed_sky(book, birthday)
   var found = List<Text>()
-  for index, (name, degree, rest) in printed_sky(edit book, "today") {
-    if rest.contains(if are_fair { "at home" } else { "retrograde" }) {
-      found.push(
-        "({name} at {degree}° is {if rest.contains("retrograde") { "retrograde " } else { "" }}in "
-      )
+  for index, row in printed_sky(book, book.today) {
+    opening = "({row.name} at {row.degree}° is"
+    if row.remarks.has(if are_fair { "at home" } else { "retrograde" }) {
+      found.push("{opening} {if row.remarks.has("retrograde") { "retrograde " } else { "" }}in ")
     }
 
     var aspects: List<Str> = if are_fair { ["sextile", "trine"] } else { ["square", "opposite"] }
     if book.sky.bodies[index].figure.is_harsh != are_fair { aspects.push("conjunct") }
-    for (other, to, _) in birth_chart {
-      for aspect in aspects.filter(aspect => is_angle(degree, aspect, to)) {
-        found.push("({name} at {degree}° is {aspect} birth {other} at {to}°)")
+    for birth in birth_chart {
+      for aspect in aspects.filter(aspect => is_angle(row.degree, aspect, birth.degree)) {
+        found.push("{opening} {aspect} birth {birth.name} at {birth.degree}°)")
       }
     }
   }
@@ -240,8 +230,8 @@ test "she admits a miss just when her forecast cites all in the printed sky that
     forecast = tell(edit book, "forecast")
     if forecast.contains(": a {outcome} day.") { continue }
 
-    left_out =
-      printed_omens(edit book, "974-3-17", went_better).filter(omen => not forecast.contains(omen))
+    left_out = printed_omens(book, book.characters[0].birthday, went_better)
+      .filter(omen => not forecast.contains(omen))
     excuse = tell(edit book, "happened Mira {outcome}")
     expect unwrapped(excuse).ends_with("I was wrong.") == left_out.is_empty()
     expect left_out.is_empty() or left_out.any(omen => excuse.contains(omen))

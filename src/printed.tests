@@ -1,5 +1,5 @@
-// Reads her printed words as a doubting user would. Nothing here may use the code that works out
-// what she prints, since it's what that code is checked against.
+// Reads her printed words as a doubting user would. Her code is checked against these readings, so
+// keep them apart from it, however alike they look.
 import ./book { Book }
 import ./calendar { Day }
 import ./helpers { tell, typed }
@@ -17,11 +17,31 @@ pub fn as_written(text: Str) -> Text {
   text.split('\n').filter(line => not line.contains(", is now called ")).join("\n")
 }
 
-// The table's row for a body, with single spaces.
-pub fn row_for(book: Book, body: Str, day: Day) -> Text {
+// A row of the table that `sky` prints.
+pub data SkyRow { name: Text, title: Text, degree: Int, constellation: Text, remarks: List<Text> }
+
+pub fn printed_sky(book: Book, day: Day) -> List<SkyRow> {
   var scratch = copy book
-  rows = tell(edit scratch, "sky {typed(day)}").lines().map(row => row.words().list().join(" "))
-  rows.first_where(row => row.starts_with("{body} ")) else panic("there's no body called {body}")
+  tell(edit scratch, "sky {typed(day)}").lines()[1..].map(read_row)
+}
+
+// Reads "Orrara  the Tax Collector  204°  in the Blind Hive  retrograde, at home".
+fn read_row(row: Str) -> SkyRow {
+  cells = row.split_text("  ").map(cell => cell.trim()).filter(cell => not cell.is_empty())
+  [name, title, degree, place, ..] = cells else panic("can't read {row}")
+  expect cells.size <= 5
+  SkyRow {
+    name,
+    title,
+    degree: degree.strip_suffix("°")?.to_int() else panic("there's no degree in {row}"),
+    constellation: place.strip_prefix("in the ") else panic("there's no constellation in {row}"),
+    remarks: cells[4..].flat_map(cell => cell.split_text(", ").map(remark => "{remark}")),
+  }
+}
+
+pub fn row_for(book: Book, body: Str, day: Day) -> SkyRow {
+  printed_sky(book, day).first_where(row => row.name == body)
+    else panic("there's no body called {body}")
 }
 
 pub fn is_angle(from: Int, aspect: Str, to: Int) -> Bool {
@@ -54,33 +74,33 @@ pub fn check_citations(book: Book, text: Str, day: Day, labels: [(Str, Day)] = [
     }
 
     (subject, some(predicate)) = citation.cut_text(" is ") else panic("can't read {line}")
-    (degree, row) = check_body(book, subject, day, labels)
+    row = check_body(book, subject, day, labels)
     if predicate.cut_text("in the ") is (motion, some(place)) {
-      expect row.contains("° in the " + place.trim_suffix(", its home"))
-      expect row.contains("retrograde") == (motion == "retrograde ")
-      expect row.contains("at home") == place.ends_with(", its home")
+      expect row.constellation == place.trim_suffix(", its home")
+      expect row.remarks.has("retrograde") == (motion == "retrograde ")
+      expect row.remarks.has("at home") == place.ends_with(", its home")
     } else {
       (aspect, some(object)) = predicate.cut(' ') else panic("can't read {line}")
-      expect is_angle(degree, aspect, check_body(book, object, day, labels).0)
+      expect is_angle(row.degree, aspect, check_body(book, object, day, labels).degree)
     }
   }
 
   count
 }
 
-fn check_body(book: Book, phrase: Str, day: Day, labels: [(Str, Day)]) -> (Int, Text) {
+fn check_body(book: Book, phrase: Str, day: Day, labels: [(Str, Day)]) -> SkyRow {
   (label, labeled_day) =
     labels.first_where(((label, _)) => phrase.starts_with(label)) else ("", day)
   [body, "at", degree] = phrase.trim_prefix(label).words().list() else panic("can't read {phrase}")
   row = row_for(book, body, labeled_day)
-  expect row.contains(" {degree} ")
-  (degree.trim_suffix("°").to_int() else panic("can't read {phrase}"), row)
+  expect degree == "{row.degree}°"
+  row
 }
 
 fn check_element(book: Book, body: Str, element: Str, day: Day) {
   row = row_for(book, body, day)
   expect book.sky.constellations.any(
-    each => row.contains(each.name) and each.sign.element.name == element
+    each => each.name == row.constellation and each.sign.element.name == element
   )
 }
 
@@ -100,8 +120,4 @@ pub fn as_printed(text: Str, topic: Topic) -> Prospect {
   is_promise = promises(topic).lines().has(words)
   expect is_promise != warnings(topic).lines().has(words)
   Prospect { luck, mark: if is_promise { :fair } else { :ill } }
-}
-
-pub fn degree_in(row: Str) -> Int {
-  row.cut_text("°").0.cut_last(' ').1?.to_int() else panic("there's no degree in {row}")
 }
