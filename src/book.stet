@@ -3,7 +3,7 @@ import json { Json }
 import unicode
 import ./almanac { cite_omen }
 import ./calendar { Day, days_in_year }
-import ./names { Names }
+import ./names { Names, is_unambiguous }
 import ./omens { Influence, Luck, Omen, Outlook, Weights }
 import ./prose { Refusal, citation_line }
 import ./sky { Body, Sky }
@@ -78,6 +78,8 @@ pub fn Book.new(take sky: Sky) -> Book { Book { sky, today: 1000 * days_in_year 
 pub fn Book.show(self, day: Day) -> Text { @sky.calendar.show(day) }
 
 pub fn Book.rename(edit self, body: Body, name: Str) { @names.given[body.first_name] = name }
+
+pub spec fn Book.is_unambiguous(self) -> Bool { is_unambiguous(@sky, @names) }
 
 pub fn Book.character(self, name: Str) -> Character? {
   key = unicode.name_key(name)

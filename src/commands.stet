@@ -3,7 +3,7 @@ import ./almanac
 import ./book { Book, Character }
 import ./calendar { Day }
 import ./compatibility
-import ./conditions { is_unambiguous, split_conditions }
+import ./conditions { split_conditions }
 import ./day_advice
 import ./forecasts
 import ./hindsight
@@ -76,7 +76,7 @@ pub fn is_farewell(line: [u8]) -> Bool {
 
 pub fn respond(edit book: Book, line: [u8]) -> Text {
   claim book.follows(old book)
-  claim if is_unambiguous(old book) { is_unambiguous(book) }
+  claim if (old book).is_unambiguous() { book.is_unambiguous() }
 
   // Nobody's name or birthday is lost unless the user said to forget them, or is told what it was.
   claim forget called or every person in (old book).characters {

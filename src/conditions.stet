@@ -3,6 +3,7 @@ import ./angles { Aspect, angle_between, is_at_angle }
 import ./book { Book, Character }
 import ./calendar { Day, Month, date_of }
 import ./lore { Sign }
+import ./names { find_body, without_filler }
 import ./omens { Luck }
 import ./parsing { character, date_or_today }
 import ./prose { Refusal }
@@ -171,11 +172,9 @@ fn parse_fact(book: Book, words: [Str]) -> (Fact, Bool)? {
     ["after", _, ..] => (:after(date_or_today(book, words[1..])), true)
     ["before", _, ..] => (:before(date_or_today(book, words[1..])), true)
     [luck, "for", ..] => (:luck(character(book, words[2..]), try Luck.from_name(luck)), true)
-    else => parse_sky_fact(book, words.filter(word => not is_filler(word)))
+    else => parse_sky_fact(book, without_filler(words))
   }
 }
-
-fn is_filler(word: Str) -> Bool { word.lower_ascii() is "the" | "is" }
 
 fn parse_sky_fact(book: Book, words: [Str]) -> (Fact, Bool)? {
   (body, predicate) = try split_body(book, words)
@@ -187,8 +186,10 @@ fn parse_sky_fact(book: Book, words: [Str]) -> (Fact, Bool)? {
     ["at", "home"] => (:in_sign(body, body.home), is_wanted)
     ["in", ..] => (:in_sign(body, try find_sign(book.sky, rest[1..].join(" "))), is_wanted)
     [phase] if body.is_moon() => (:phase(body, try Phase.from_name(phase)), is_wanted)
-    [aspect, ..] =>
-      (:angle(body, try Aspect.from_name(aspect), try find_body(book, rest[1..])), is_wanted)
+    [aspect, ..] => (
+      :angle(body, try Aspect.from_name(aspect), try find_body(book.sky, book.names, rest[1..])),
+      is_wanted,
+    )
     else => none
   }
 }
@@ -196,51 +197,12 @@ fn parse_sky_fact(book: Book, words: [Str]) -> (Fact, Bool)? {
 // Splits off the body that the words begin with. A title may take two of them.
 fn split_body(book: Book, words: [Str]) -> (Body, [Str])? {
   for length in [2, 1] {
-    if length <= words.size and find_body(book, words[..length]) is some(body) {
+    if length <= words.size and find_body(book.sky, book.names, words[..length]) is some(body) {
       return (body, words[length..])
     }
   }
 
   none
-}
-
-// Reads words that are just a body, as they would be read in a condition.
-pub fn read_body(book: Book, words: [Str]) -> Body? {
-  find_body(book, words.filter(word => not is_filler(word)))
-}
-
-fn find_body(book: Book, words: [Str]) -> Body? {
-  claim if result is some(body) { book.sky.bodies.has(body) }
-
-  phrase = words.join(" ")
-  book.sky.bodies.first_where(body => stands_for(book, phrase, body))
-}
-
-// It's the body's present name, or its title without "the". "sun" and "moon" work in any sky.
-pub fn stands_for(book: Book, phrase: Str, body: Body) -> Bool {
-  book.names.of(body.first_name).equals_no_case_ascii(phrase)
-    or body.figure.title.trim_prefix("the ").equals_no_case_ascii(phrase)
-    or (body.figure is :sun | :moon and body.figure.name.equals_no_case_ascii(phrase))
-}
-
-// Letter case makes no difference to what a phrase stands for.
-pub proof fn ignores_case(book: Book, phrase: Str, respelled: Str, body: Body) {
-  require respelled.equals_no_case_ascii(phrase)
-
-  claim stands_for(book, respelled, body) == stands_for(book, phrase, body)
-}
-
-// Nothing that can be typed stands for two bodies. Their first names have to differ too, or
-// renaming one would rename both.
-pub spec fn is_unambiguous(book: Book) -> Bool {
-  every one in book.sky.bodies {
-    every other in book.sky.bodies {
-      one == other
-        or (one.first_name != other.first_name and every phrase: Text {
-          not (stands_for(book, phrase, one) and stands_for(book, phrase, other))
-        })
-    }
-  }
 }
 
 // Either "amber heron" or "heron" will do.

@@ -2,7 +2,7 @@
 import ./almanac { describe_renaming }
 import ./book { Book, Character }
 import ./calendar { Day }
-import ./conditions { ignores_case, is_unambiguous, read_body, stands_for }
+import ./names { find_body, ignores_case, stands_for, without_filler }
 import ./prose { Refusal, paragraph }
 import ./sky { Body }
 
@@ -16,7 +16,7 @@ const reserved_words: List<Text> = [
 // Reads "BODY to NAME".
 pub fn rename(edit book: Book, words: [Str]) -> Text {
   claim if fails { identical(book, old book) }
-  claim if is_unambiguous(old book) { is_unambiguous(book) }
+  claim if (old book).is_unambiguous() { book.is_unambiguous() }
 
   // A name has no bearing on the sky, on what she has learned, or on anyone's luck.
   claim book.sky == (old book).sky and identical(book.weights, (old book).weights)
@@ -28,7 +28,7 @@ pub fn rename(edit book: Book, words: [Str]) -> Text {
     message: "Give a body and its new name, as in: rename the great moon to Lunara",
   }
 
-  body = read_body(book, subject) else fail Refusal {
+  body = find_body(book.sky, book.names, without_filler(subject)) else fail Refusal {
     message: "I know no body called \"{subject.join(" ")}\". Say world for those I know.",
   }
 
@@ -47,10 +47,10 @@ fn give_name(edit book: Book, body: Body, name: Str) -> Text {
       and every byte in name.bytes { byte is 'A'..='Z' | 'a'..='z' }
       and every word in reserved_words { not word.equals_no_case_ascii(name) }
       and every other in (old book).sky.bodies {
-        other == body or not stands_for(old book, name, other)
+        other == body or not stands_for((old book).names, name, other)
       })
 
-  claim if is_unambiguous(old book) and (old book).sky.bodies.has(body) { is_unambiguous(book) }
+  claim if (old book).is_unambiguous() and (old book).sky.bodies.has(body) { book.is_unambiguous() }
 
   // This body gets the name as it was typed, and the others keep theirs.
   claim if succeeds { book.names.of(body.first_name) == name }
@@ -71,10 +71,12 @@ fn give_name(edit book: Book, body: Body, name: Str) -> Text {
   // No other body answers to the name, so none does to another spelling of it.
   prove every other in book.sky.bodies {
     every phrase: Text {
-      if other != body and name.equals_no_case_ascii(phrase) { not stands_for(book, phrase, other) }
+      if other != body and name.equals_no_case_ascii(phrase) {
+        not stands_for(book.names, phrase, other)
+      }
     }
   } by {
-    ignores_case(book, phrase, name, other)
+    ignores_case(book.names, phrase, name, other)
   }
 
   reply = paragraph(describe_renaming(body, book.names.of(body.first_name), name))
@@ -84,5 +86,5 @@ fn give_name(edit book: Book, body: Body, name: Str) -> Text {
 
 fn is_taken(book: Book, body: Body, name: Str) -> Bool {
   reserved_words.any(word => word.equals_no_case_ascii(name))
-    or book.sky.bodies.any(other => other != body and stands_for(book, name, other))
+    or book.sky.bodies.any(other => other != body and stands_for(book.names, name, other))
 }
