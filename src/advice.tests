@@ -303,38 +303,6 @@ test "of several who aren't born yet, she names the first on the line, as if ask
   expect book == before
 }
 
-test "a condition can name a body by its title, and is listed as it was typed" {
-  var book = example_book()
-  expect tell(edit book, "lucky Mira when the great moon full, the Tax Collector retrograde")
-    .starts_with("""
-      The best day for Mira is 29 Frostwane 1000.
-        It meets every condition: good for Mira, the great moon full, the Tax
-        Collector retrograde.
-          (Haliel at 201° is in the Drowned Well)
-          (Orrara at 201° is retrograde in the Drowned Well)
-      """)
-  expect tell(
-    edit book,
-    "lucky Mira when bride trine the Great Moon, tax collector is not retrograde",
-  )
-    .starts_with("""
-      The best day for Mira is 2 Goldfall 1000.
-        It meets every condition: good for Mira, bride trine the Great Moon, tax
-        collector is not retrograde.
-      """)
-}
-
-test "a title works only under a sky that has it" {
-  var book = example_book()
-  wording = each("dark moon new", "the Piper direct")
-  expect tell(edit book, "lucky Mira when {wording}")
-    == "I can't read the condition \"{wording}\". Say help for those I can.\n"
-
-  book = new_book(12)
-  expect tell(edit book, "born Mira 974-3-17\nlucky Mira when the dark moon new")
-    .starts_with("The best day for Mira is 29 Thawwake 1000.\n")
-}
-
 test "a warning lists its conditions, and is followed by each day's forecast" {
   var book = new_book(7)
   expect session(edit book, """

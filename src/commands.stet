@@ -3,7 +3,7 @@ import ./almanac
 import ./book { Book, Character }
 import ./calendar { Day }
 import ./compatibility
-import ./conditions { split_conditions }
+import ./condition_parsing { split_conditions }
 import ./day_advice
 import ./forecasts
 import ./hindsight

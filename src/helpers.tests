@@ -3,7 +3,8 @@ import json
 import ./book { Book }
 import ./calendar { Day }
 import ./commands
-import ./conditions { Condition, split_conditions }
+import ./condition_parsing { split_conditions }
+import ./conditions { Condition }
 import ./creation
 
 // Says each line in turn, and returns her last reply.

@@ -1,4 +1,5 @@
-// Reads the parts of a line: its words, and the dates and names among them.
+// Reads a line's words, and the dates, people, reports and quests among them. Conditions are read
+// in condition_parsing.stet, and bodies in names.stet.
 import unicode
 import ./book { Book, Character }
 import ./calendar { Day }
