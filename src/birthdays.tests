@@ -1,5 +1,4 @@
 import json
-import ./book { Book, Character }
 import ./helpers { new_book, session, tell }
 
 test "an on before the date isn't part of the name" {
@@ -79,7 +78,7 @@ test "born enters just the name that was meant, and other commands find it whole
 
 test "someone who was entered with an on stays, and can be corrected or forgotten" {
   var book = new_book(7)
-  book.enter(Character { name: "Mira on", birthday: 0 })
+  _ = book.enter(Character { name: "Mira on", birthday: 0 })
   expect tell(edit book, "born Mira on 974-3-17").starts_with("Entered: Mira, ")
   expect tell(edit book, "born Mira on on 975-1-1").starts_with("Corrected: Mira on, ")
   expect tell(edit book, "forget Mira on\npeople") == "  Mira  born 17 Seedwake 974\n"

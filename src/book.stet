@@ -10,6 +10,9 @@ import ./sky { Body, Sky }
 
 pub data Character { name: Text, birthday: Day }
 
+// `key` is a name's `unicode.name_key`, which is the same for all its spellings.
+fn Character.answers_to(self, key: Str) -> Bool { unicode.name_key(@name) == key }
+
 // `text` is exactly what she said, and `names` is what the bodies were called when she said it.
 pub data Forecast {
   name: Text,
@@ -83,41 +86,55 @@ pub spec fn Book.is_unambiguous(self) -> Bool { is_unambiguous(@sky, @names) }
 
 pub fn Book.character(self, name: Str) -> Character? {
   key = unicode.name_key(name)
-  @characters.first_where(character => unicode.name_key(character.name) == key)
+  @characters.first_where(character => character.answers_to(key))
 }
 
 // This is the person whom she knows by that name, so no two that she knows share one.
 pub spec fn Book.knows(self, person: Character) -> Bool { @character(person.name) == person }
 
 // Everyone who has this name, in any spelling. Only a file that was edited can have more than one.
-pub fn Book.namesakes(self, name: Str) -> List<Character> {
+fn Book.namesakes(self, name: Str) -> List<Character> {
   key = unicode.name_key(name)
-  @characters.filter(character => unicode.name_key(character.name) == key)
+  @characters.filter(character => character.answers_to(key))
 }
 
-// Replaces anyone who has this name.
-pub fn Book.enter(edit self, take character: Character) {
+// Replaces anyone who has this name, and returns them. It refuses if one of them is in ink.
+pub fn Book.enter(edit self, take character: Character) -> List<Character> {
   claim @keeps_ink(old self)
+  claim if succeeds {
+    every person in old @characters { @characters.has(person) or result.has(person) }
+  }
 
-  @forget(character.name)
+  replaced = @namesakes(character.name)
+  @check_not_in_ink(replaced)
+  @strike_out(character.name)
   @characters.push(character)
+  replaced
 }
 
-// Her forecasts cite a birth chart, so once there is one, that birthday has to stay.
+// Removes anyone who has this name. It refuses if one of them is in ink.
 pub fn Book.forget(edit self, name: Str) {
   claim @keeps_ink(old self)
 
-  key = unicode.name_key(name)
-  for person in @characters {
-    if unicode.name_key(person.name) != key { continue }
+  @check_not_in_ink(@namesakes(name))
+  @strike_out(name)
+}
+
+// Her forecasts cite a birth chart, so once there is one, that person is in ink: their name and
+// birthday have to stay.
+fn Book.check_not_in_ink(self, people: [Character]) {
+  for person in people {
     if @forecasts.any(forecast => forecast.name == person.name) {
       fail Refusal {
         message: "I have made forecasts for {person.name}, so that name and birthday are in ink.",
       }
     }
   }
+}
 
-  @characters.retain(character => unicode.name_key(character.name) != key)
+fn Book.strike_out(edit self, name: Str) {
+  key = unicode.name_key(name)
+  @characters.retain(character => not character.answers_to(key))
 }
 
 pub fn Book.omens(self, person: Character, day: Day) -> List<Omen> {

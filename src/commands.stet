@@ -1,6 +1,7 @@
 // Turns a line that the user typed into her reply.
 import ./almanac
-import ./book { Book, Character }
+import ./birthdays
+import ./book { Book }
 import ./calendar { Day }
 import ./compatibility
 import ./condition_parsing { split_conditions }
@@ -8,10 +9,9 @@ import ./day_advice
 import ./forecasts
 import ./hindsight
 import ./parsing {
-  character, characters, couple, date_or_today, new_name, report, split_birthday, split_date,
-  split_quest, words_of,
+  character, characters, couple, date_or_today, report, split_date, split_quest, words_of,
 }
-import ./prose { Refusal, columns, paragraph }
+import ./prose { Refusal, paragraph }
 import ./renaming
 import ./stretch_advice
 import ./temperament
@@ -79,8 +79,8 @@ pub fn respond(edit book: Book, line: [u8]) -> Text {
   claim if (old book).is_unambiguous() { book.is_unambiguous() }
 
   // Nobody's name or birthday is lost unless the user said to forget them, or is told what it was.
-  claim forget called or every person in (old book).characters {
-    book.characters.has(person) or result.contains(replacement_line(book, person))
+  claim birthdays.forget called or every person in (old book).characters {
+    book.characters.has(person) or result.contains(birthdays.replacement_line(book, person))
   }
 
   // Only a report of what happened can change a weight.
@@ -122,9 +122,9 @@ fn obey(edit book: Book, words: [Str]) -> Text {
     "today" => set_today(edit book, date_or_today(book, rest))
     "next" => set_today(edit book, days_later(book.today, rest))
     "rename" => renaming.rename(edit book, rest)
-    "born" => enter_birthday(edit book, rest)
-    "people" => list_people(book)
-    "forget" => forget(edit book, character(book, rest))
+    "born" => birthdays.enter_birthday(edit book, rest)
+    "people" => birthdays.list_people(book)
+    "forget" => birthdays.forget(edit book, character(book, rest))
     "chart" => temperament.read_chart(book.sky, book.names, character(book, rest))
     "match" => {
       (one, other) = couple(book, rest)
@@ -170,53 +170,6 @@ fn days_later(today: Day, words: [Str]) -> Day {
 fn set_today(edit book: Book, day: Day) -> Text {
   book.today = day
   "Today is {book.show(day)}.\n"
-}
-
-fn enter_birthday(edit book: Book, words: [Str]) -> Text {
-  claim book.follows(old book)
-  claim if fails { book.characters == (old book).characters }
-  claim if succeeds {
-    every person in (old book).characters {
-      book.characters.has(person) or result.contains(replacement_line(book, person))
-    }
-  }
-
-  (name_words, some(birthday)) = split_birthday(book, words) else fail Refusal {
-    message: "Give a name and a birthday, as in: born Mira 974-3-17. There are 12 months of 30 days.",
-  }
-
-  person = Character { name: new_name(book, name_words), birthday }
-  replaced = book.namesakes(person.name)
-  verb = if replaced.is_empty() { "Entered" } else { "Corrected" }
-  book.enter(person)
-  prove every each in (old book).characters { book.characters.has(each) or replaced.has(each) }
-  sun = book.sky.chart(person.birthday)[0]
-  var reply = paragraph(
-    "{verb}: {person.name}, born {book.show(person.birthday)} under the "
-      + "{sun.constellation.name}."
-  )
-
-  for index, earlier in replaced {
-    invariant every each in replaced[..index] { reply.contains(replacement_line(book, each)) }
-
-    reply.add(replacement_line(book, earlier))
-  }
-
-  reply
-}
-
-fn replacement_line(book: Book, replaced: Character) -> Text {
-  paragraph("That replaces {replaced.name}, born {book.show(replaced.birthday)}.", indent: 2)
-}
-
-fn list_people(book: Book) -> Text {
-  if book.characters.is_empty() { return "Nobody yet. Try: born Mira 974-3-17\n" }
-  columns(book.characters.map(person => [person.name, "born {book.show(person.birthday)}"]))
-}
-
-fn forget(edit book: Book, person: Character) -> Text {
-  book.forget(person.name)
-  paragraph("I have struck out {person.name}.")
 }
 
 fn forecast(edit book: Book, words: [Str]) -> Text {
