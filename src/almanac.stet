@@ -83,9 +83,9 @@ pub fn cite_contact(
     + "{to_label}{body_at(contact.to, names)}"
 }
 
-pub fn cite_omen(omen: Omen, names: Names, birth_label: Str = "birth ") -> Text {
+pub fn cite_omen(omen: Omen, names: Names) -> Text {
   match omen {
-    :transit(contact) => cite_contact(contact, names, to_label: birth_label)
+    :transit(contact) => cite_contact(contact, names, to_label: "birth ")
     :retrograde(position) | :at_home(position) => cite_place(position, names)
   }
 }

@@ -25,7 +25,7 @@ fn describe_entry(book: Book, person: Character, replaced: [Character]) -> Text 
   claim every earlier in replaced { result.contains(replacement_line(book, earlier)) }
 
   verb = if replaced.is_empty() { "Entered" } else { "Corrected" }
-  sun = book.sky.chart(person.birthday)[0]
+  sun = book.sky.position(book.sky.sun(), person.birthday)
   var reply = paragraph(
     "{verb}: {person.name}, born {book.show(person.birthday)} under the "
       + "{sun.constellation.name}."

@@ -10,12 +10,11 @@ import ./sky { Sky }
 const angles_of_each_kind = 2
 
 pub fn read_match(sky: Sky, names: Names, one: Character, other: Character) -> Text {
-  chart = sky.chart(one.birthday)
-  other_chart = sky.chart(other.birthday)
-  angles = contacts(chart, other_chart).sorted_by(contact => -importance(contact))
+  angles = contacts(sky.chart(one.birthday), sky.chart(other.birthday))
+    .sorted_by(contact => -importance(contact))
   bonds = angles.filter(contact => contact.is_harmonious())
   strains = angles.filter(contact => not contact.is_harmonious())
-  suns = (chart[0], other_chart[0])
+  suns = (sky.position(sky.sun(), one.birthday), sky.position(sky.sun(), other.birthday))
 
   var text = paragraph("{one.name} and {other.name}: {verdict(harmony(angles))}.")
     + paragraph(

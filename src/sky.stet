@@ -31,6 +31,9 @@ fn is_zodiac(constellations: [Constellation]) -> Bool {
     and every i in 1..constellations.size { constellations[i - 1].start < constellations[i].start }
 }
 
+pub fn Sky.sun(self) -> read Body { @bodies[0] }
+pub fn Sky.great_moon(self) -> read Body { @bodies[1] }
+
 // Only this module can make a Position, so no reading can put a body where it isn't.
 pub type Position {
   pub readonly body: Body,
@@ -100,7 +103,7 @@ pub fn Sky.phase(self, moon: Body, day: Day) -> Phase {
     (result == phase) == is_in_phase(moon.orbit.degree(day), phase, @bodies[0].orbit.degree(day))
   }
 
-  match (moon.orbit.degree(day) - @bodies[0].orbit.degree(day)).floor_mod(360) {
+  match (moon.orbit.degree(day) - @sun().orbit.degree(day)).floor_mod(360) {
     16..=164 => :waxing
     165..=195 => :full
     196..=344 => :waning

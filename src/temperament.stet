@@ -12,8 +12,8 @@ const angles_to_read = 3
 pub fn read_chart(sky: Sky, names: Names, person: Character) -> Text {
   chart = sky.chart(person.birthday)
   name = person.name
-  sun = chart[0]
-  moon = chart[1]
+  sun = sky.position(sky.sun(), person.birthday)
+  moon = sky.position(sky.great_moon(), person.birthday)
   sign = sun.constellation.sign
 
   var text = paragraph("The birth chart of {name}, {sky.calendar.show(person.birthday)}:")
