@@ -13,27 +13,31 @@ pub data Character { name: Text, birthday: Day }
 // `key` is a name's `unicode.name_key`, which is the same for all its spellings.
 fn Character.answers_to(self, key: Str) -> Bool { unicode.name_key(@name) == key }
 
-// `text` is exactly what she said, and `names` is what the bodies were called when she said it.
+// `text` is exactly what she said, and `body_names` is what the bodies were called when she said
+// it.
 pub data Forecast {
   name: Text,
   day: Day,
   luck: Luck,
   heeded: List<Influence>,
   text: Text,
-  names: Names = Names {},
+  body_names: Names = Names {},
 }
+
+pub Forecast is Json { body_names as "names" }
 
 // A forecast doesn't record its omens, and her weights may have changed since she chose them. So
 // this searches its text for the omen's citation, with the names that the bodies had then.
 pub fn Forecast.cites(self, omen: Omen) -> Bool {
-  @text.contains(citation_line(cite_omen(omen, @names)))
+  @text.contains(citation_line(cite_omen(omen, @body_names)))
 }
 
 // What she said on hearing how a day went. It's kept apart from the forecast, which it can't touch.
 pub data Account { name: Text, day: Day, blamed: Influence?, text: Text }
 
 // A day that she recommended, or the start of a week or a stretch that she named.
-pub data Advice { names: List<Text>, day: Day, text: Text }
+pub data Advice { people_names: List<Text>, day: Day, text: Text }
+pub Advice is Json { people_names as "names" }
 
 // The whole sky is saved, and not just its seed, so that a change to how skies are made can't move
 // the planets of a story that has begun.
@@ -45,10 +49,14 @@ pub type Book {
   pub readonly accounts: List<Account> = [],
   pub readonly advice: List<Advice> = [],
   pub readonly weights: Weights = Weights {},
-  pub readonly names: Names = Names {},
+  pub readonly body_names: Names = Names {},
 }
 
-pub Book is Json { is_saved = true }
+// Books were first saved with the key "names" here, in Forecast and in Advice, so it has to stay.
+pub Book is Json {
+  is_saved = true
+  body_names as "names"
+}
 
 // The sky is the same, all that she had said is still there, word for word and in its place, and so
 // is everyone that she has made a forecast for.
@@ -80,9 +88,9 @@ pub fn Book.new(take sky: Sky) -> Book { Book { sky, today: 1000 * days_in_year 
 
 pub fn Book.show(self, day: Day) -> Text { @sky.calendar.show(day) }
 
-pub fn Book.rename(edit self, body: Body, name: Str) { @names.given[body.first_name] = name }
+pub fn Book.rename(edit self, body: Body, name: Str) { @body_names.given[body.first_name] = name }
 
-pub spec fn Book.is_unambiguous(self) -> Bool { is_unambiguous(@sky, @names) }
+pub spec fn Book.is_unambiguous(self) -> Bool { is_unambiguous(@sky, @body_names) }
 
 pub fn Book.character(self, name: Str) -> Character? {
   key = unicode.name_key(name)

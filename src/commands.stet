@@ -117,42 +117,42 @@ fn obey(edit book: Book, words: [Str]) -> Text {
   rest = words[1..]
   match verb.lower_ascii() {
     "help" => help
-    "world" => almanac.describe_world(book.sky, book.names)
-    "sky" => almanac.describe_day(book.sky, book.names, date_or_today(book, rest))
+    "world" => almanac.describe_world(book.sky, book.body_names)
+    "sky" => almanac.describe_day(book.sky, book.body_names, date_or_today(book, rest))
     "today" => set_today(edit book, date_or_today(book, rest))
     "next" => set_today(edit book, days_later(book.today, rest))
     "rename" => renaming.rename(edit book, rest)
     "born" => birthdays.enter_birthday(edit book, rest)
     "people" => birthdays.list_people(book)
     "forget" => birthdays.forget(edit book, character(book, rest))
-    "chart" => temperament.read_chart(book.sky, book.names, character(book, rest))
+    "chart" => temperament.read_chart(book.sky, book.body_names, character(book, rest))
     "match" => {
       (one, other) = couple(book, rest)
-      compatibility.read_match(book.sky, book.names, one, other)
+      compatibility.read_match(book.sky, book.body_names, one, other)
     }
     "forecast" => forecast(edit book, rest)
     "wedding" => {
-      (names, asked) = split_conditions(book, rest)
-      (one, other) = couple(book, names)
+      (who, asked) = split_conditions(book, rest)
+      (one, other) = couple(book, who)
       day_advice.recommend(edit book, :wedding, [one, other], asked)
     }
     "lucky" => {
-      (names, asked) = split_conditions(book, rest)
-      day_advice.recommend(edit book, :lucky_day, characters(book, names), asked)
+      (who, asked) = split_conditions(book, rest)
+      day_advice.recommend(edit book, :lucky_day, characters(book, who), asked)
     }
     "danger" => {
-      (name, asked) = split_conditions(book, rest)
-      week_advice.dangerous_week(edit book, character(book, name), asked)
+      (who, asked) = split_conditions(book, rest)
+      week_advice.dangerous_week(edit book, character(book, who), asked)
     }
     "best" | "worst" => {
       (quest, after_for) = split_quest(words)
-      (names, asked) = split_conditions(book, after_for, allows_starting: true)
-      stretch_advice.plan(edit book, quest, characters(book, names), asked)
+      (who, asked) = split_conditions(book, after_for, allows_starting: true)
+      stretch_advice.plan(edit book, quest, characters(book, who), asked)
     }
     "happened" => hindsight.account_for(edit book, report(book, rest))
     "history" if rest.is_empty() => hindsight.history(book, book.characters)
     "history" => hindsight.history(book, characters(book, rest))
-    "lessons" => hindsight.lessons(book.weights, book.names)
+    "lessons" => hindsight.lessons(book.weights, book.body_names)
     else => fail Refusal { message: "I don't know the word \"{verb}\". Say help for those I do." }
   }
 }

@@ -14,9 +14,9 @@ pub fn compose(book: Book, person: Character, day: Day) -> Forecast {
   claim result.heeded == book.outlook(person, day).heeded.map(omen => omen.influence())
 
   // Each omen that she went by is cited, so she can't say later that she overlooked it.
-  claim result.names == book.names
+  claim result.body_names == book.body_names
   claim every omen in book.outlook(person, day).heeded {
-    result.text.contains(citation_line(cite_omen(omen, result.names)))
+    result.text.contains(citation_line(cite_omen(omen, result.body_names)))
   }
 
   outlook = book.outlook(person, day)
@@ -30,7 +30,7 @@ pub fn compose(book: Book, person: Character, day: Day) -> Forecast {
     text.add(
       cited(
         "{capitalized(omen.topic().name)}: {saying(omen, day + person.birthday)}",
-        cite_omen(omen, book.names),
+        cite_omen(omen, book.body_names),
       )
     )
   }
@@ -41,7 +41,7 @@ pub fn compose(book: Book, person: Character, day: Day) -> Forecast {
     luck,
     heeded: outlook.heeded.map(omen => omen.influence()),
     text,
-    names: book.names,
+    body_names: book.body_names,
   }
 }
 

@@ -76,7 +76,11 @@ fn parse_sky_fact(book: Book, words: [Str]) -> (Fact, Bool)? {
     ["in", ..] => (:in_sign(body, try find_sign(book.sky, rest[1..].join(" "))), is_wanted)
     [phase] if body.is_moon() => (:phase(body, try Phase.from_name(phase)), is_wanted)
     [aspect, ..] => (
-      :angle(body, try Aspect.from_name(aspect), try find_body(book.sky, book.names, rest[1..])),
+      :angle(
+        body,
+        try Aspect.from_name(aspect),
+        try find_body(book.sky, book.body_names, rest[1..]),
+      ),
       is_wanted,
     )
     else => none
@@ -86,7 +90,8 @@ fn parse_sky_fact(book: Book, words: [Str]) -> (Fact, Bool)? {
 // Splits off the body that the words begin with. A title may take two of them.
 fn split_body(book: Book, words: [Str]) -> (Body, [Str])? {
   for length in [2, 1] {
-    if length <= words.size and find_body(book.sky, book.names, words[..length]) is some(body) {
+    if length <= words.size
+        and find_body(book.sky, book.body_names, words[..length]) is some(body) {
       return (body, words[length..])
     }
   }

@@ -50,7 +50,7 @@ pub fn recommend(
       book.today < advice.day <= book.today + 360
         and suits(old book, occasion, people, asked, advice.day)
         and is_settled(book, people, asked, advice.day)
-        and advice.names == people.map(person => person.name)
+        and advice.people_names == people.map(person => person.name)
         and advice.text.starts_with(announce_day(old book, occasion, people, advice.day))
         and result.starts_with(advice.text)
     }
@@ -67,7 +67,7 @@ pub fn recommend(
   day = best_day(book, people, conditions) else return paragraph(no_day) + tally(book, conditions)
 
   advice = Advice {
-    names: people.map(person => person.name),
+    people_names: people.map(person => person.name),
     day,
     text: announce_day(book, occasion, people, day) + justify_day(book, conditions, day),
   }
@@ -95,7 +95,7 @@ fn conditions_for(
   direct = planets.map(planet => Condition {
     fact: :retrograde(planet),
     is_wanted: false,
-    wording: "{book.names.of(planet.first_name)} direct",
+    wording: "{book.body_names.of(planet.first_name)} direct",
   })
 
   prove every day: Day {
@@ -107,8 +107,8 @@ fn conditions_for(
 }
 
 fn announce_day(book: Book, occasion: Occasion, people: [Character], day: Day) -> Text {
-  names = people.map(person => person.name).join(" and ")
-  paragraph("The best {occasion.title} for {names} is {book.show(day)}.")
+  who = people.map(person => person.name).join(" and ")
+  paragraph("The best {occasion.title} for {who} is {book.show(day)}.")
 }
 
 // Lists the conditions, and where each body that they name stands on this day.
@@ -116,7 +116,7 @@ fn justify_day(book: Book, conditions: [Condition], day: Day) -> Text {
   var text = paragraph("It meets every condition: {wordings(conditions)}.", indent: 2)
   for position in book.sky.chart(day) {
     if conditions.any(condition => condition.fact.bodies().has(position.body)) {
-      text.add("    ({cite_place(position, book.names)})\n")
+      text.add("    ({cite_place(position, book.body_names)})\n")
     }
   }
 

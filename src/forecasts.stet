@@ -19,7 +19,7 @@ pub fn forecast(edit book: Book, person: Character, day: Day) -> Text {
   claim if succeeds and (old book).forecast_for(person.name, day) is none {
     book.forecast_for(person.name, day) is some(kept)
       and kept.text == result
-      and kept.names == book.names
+      and kept.body_names == book.body_names
   }
 
   // Its verdict is the one that a search would have gone by.

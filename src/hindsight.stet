@@ -60,7 +60,7 @@ pub fn account_for(edit book: Book, report: Report) -> Text {
 
   forecast = open_forecast(book, report)
   culprit = overlooked(book.omens(report.person, report.day), forecast, report, book.weights)
-  text = explain(forecast, report, culprit, book.weights, book.names)
+  text = explain(forecast, report, culprit, book.weights, book.body_names)
   book.keep_account(Account {
     name: forecast.name,
     day: forecast.day,
@@ -91,7 +91,7 @@ fn open_forecast(book: Book, report: Report) -> Forecast {
 
 // Her forecast doesn't cite it, and it points the way things went.
 spec fn excuses_miss(omen: Omen, forecast: Forecast, outcome: Luck) -> Bool {
-  not forecast.text.contains(citation_line(cite_omen(omen, forecast.names)))
+  not forecast.text.contains(citation_line(cite_omen(omen, forecast.body_names)))
     and match (forecast.luck, outcome) {
       (:bad, :mixed) | (:bad, :good) | (:mixed, :good) => omen.is_fair()
       (:good, :mixed) | (:good, :bad) | (:mixed, :bad) => not omen.is_fair()
@@ -191,7 +191,7 @@ pub fn history(book: Book, people: [Character]) -> Text {
   by_name = Map.of(people, person => (person.name, person))
   accounts = Map.of(book.accounts, account => ((account.name, account.day), account.text))
   var entries = book.advice
-    .filter(advice => advice.names.any(name => by_name.has(name)))
+    .filter(advice => advice.people_names.any(name => by_name.has(name)))
     .map(advice => (advice.day, advice.text))
   for forecast in book.forecasts {
     person = by_name.get(forecast.name) else continue

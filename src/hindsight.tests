@@ -16,7 +16,7 @@ test "a miss raises one overlooked influence, and leaves the forecast alone" {
 
   [blamed] = book.weights.misses.keys() else panic("one influence should have been blamed")
   expect not forecast.heeded.has(blamed)
-  expect tell(edit book, "lessons").ends_with("\n  2  {name_influence(blamed, book.names)}\n")
+  expect tell(edit book, "lessons").ends_with("\n  2  {name_influence(blamed, book.body_names)}\n")
   expect tell(edit book, "forecast Mira yesterday") == forecast.text
   expect tell(edit book, "history Mira") == forecast.text + excuse
 }
@@ -48,7 +48,7 @@ test "she admits it when nothing overlooked fits" {
 
   fair_omens = book.omens(report.person, report.day).filter(omen => omen.is_fair())
   expect overlooked(fair_omens, forecast, report, book.weights) is none
-  expect explain(forecast, report, none, book.weights, book.names).contains("I was wrong.")
+  expect explain(forecast, report, none, book.weights, book.body_names).contains("I was wrong.")
 }
 
 test "she accounts only for a forecast day that has come, and only once" {

@@ -14,7 +14,7 @@ pub fn read_out(book: Book, person: Character, kept: Forecast) -> Text {
 
   // No citation is left with a name that the user would look up in vain, or take for another body.
   claim every omen in book.omens(person, kept.day) {
-    if kept.text.contains(citation_line(cite_omen(omen, kept.names))) {
+    if kept.text.contains(citation_line(cite_omen(omen, kept.body_names))) {
       explains_bodies(book, kept, omen, result)
     }
   }
@@ -22,8 +22,9 @@ pub fn read_out(book: Book, person: Character, kept: Forecast) -> Text {
   // This looks only at the sky's bodies, so its proof has to know that no omen involves another.
   proof omens_involve_only_the_sky(book, person, kept.day)
 
-  renamed =
-    book.sky.bodies.filter(body => kept.names.of(body.first_name) != book.names.of(body.first_name))
+  renamed = book.sky.bodies.filter(
+    body => kept.body_names.of(body.first_name) != book.body_names.of(body.first_name)
+  )
   if renamed.is_empty() { return kept.text }
   with_renaming_lines(book, kept, renamed, book.omens(person, kept.day))
 }
@@ -49,7 +50,7 @@ fn with_renaming_lines(book: Book, kept: Forecast, renamed: [Body], omens: [Omen
 }
 
 fn renaming_line(book: Book, kept: Forecast, body: Body) -> Text {
-  "  {describe_renaming(body, kept.names.of(body.first_name), book.names.of(body.first_name))}\n"
+  "  {describe_renaming(body, kept.body_names.of(body.first_name), book.body_names.of(body.first_name))}\n"
 }
 
 spec fn explains_bodies(book: Book, kept: Forecast, omen: Omen, reply: Str) -> Bool {
@@ -66,7 +67,7 @@ spec fn is_explained(book: Book, kept: Forecast, body: Body, reply: Str) -> Bool
 }
 
 spec fn has_same_name(book: Book, kept: Forecast, body: Body) -> Bool {
-  kept.names.of(body.first_name) == book.names.of(body.first_name)
+  kept.body_names.of(body.first_name) == book.body_names.of(body.first_name)
 }
 
 proof fn omens_involve_only_the_sky(book: Book, person: Character, day: Day) {

@@ -35,8 +35,10 @@ pub proof fn prospect_is_settled(
 
   if book.forecast_for(person.name, day) is some(kept)
       and later.forecast_for(person.name, day) is some(same) {
-    prove every body: Text { same.names.of(body) == kept.names.of(body) }
-    prove every omen: Omen { cite_omen(omen, same.names) == cite_omen(omen, kept.names) }
+    prove every body: Text { same.body_names.of(body) == kept.body_names.of(body) }
+    prove every omen: Omen {
+      cite_omen(omen, same.body_names) == cite_omen(omen, kept.body_names)
+    }
   }
 }
 

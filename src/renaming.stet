@@ -28,7 +28,7 @@ pub fn rename(edit book: Book, words: [Str]) -> Text {
     message: "Give a body and its new name, as in: rename the great moon to Lunara",
   }
 
-  body = find_body(book.sky, book.names, without_filler(subject)) else fail Refusal {
+  body = find_body(book.sky, book.body_names, without_filler(subject)) else fail Refusal {
     message: "I know no body called \"{subject.join(" ")}\". Say world for those I know.",
   }
 
@@ -47,15 +47,15 @@ fn give_name(edit book: Book, body: Body, name: Str) -> Text {
       and every byte in name.bytes { byte is 'A'..='Z' | 'a'..='z' }
       and every word in reserved_words { not word.equals_no_case_ascii(name) }
       and every other in (old book).sky.bodies {
-        other == body or not stands_for((old book).names, name, other)
+        other == body or not stands_for((old book).body_names, name, other)
       })
 
   claim if (old book).is_unambiguous() and (old book).sky.bodies.has(body) { book.is_unambiguous() }
 
   // This body gets the name as it was typed, and the others keep theirs.
-  claim if succeeds { book.names.of(body.first_name) == name }
+  claim if succeeds { book.body_names.of(body.first_name) == name }
   claim every other: Text {
-    other == body.first_name or book.names.of(other) == (old book).names.of(other)
+    other == body.first_name or book.body_names.of(other) == (old book).body_names.of(other)
   }
 
   if not (1 <= name.size <= max_letters and name.bytes.all(byte => byte.is_letter())) {
@@ -72,19 +72,19 @@ fn give_name(edit book: Book, body: Body, name: Str) -> Text {
   prove every other in book.sky.bodies {
     every phrase: Text {
       if other != body and name.equals_no_case_ascii(phrase) {
-        not stands_for(book.names, phrase, other)
+        not stands_for(book.body_names, phrase, other)
       }
     }
   } by {
-    ignores_case(book.names, phrase, name, other)
+    ignores_case(book.body_names, phrase, name, other)
   }
 
-  reply = paragraph(describe_renaming(body, book.names.of(body.first_name), name))
+  reply = paragraph(describe_renaming(body, book.body_names.of(body.first_name), name))
   book.rename(body, name)
   reply
 }
 
 fn is_taken(book: Book, body: Body, name: Str) -> Bool {
   reserved_words.any(word => word.equals_no_case_ascii(name))
-    or book.sky.bodies.any(other => other != body and stands_for(book.names, name, other))
+    or book.sky.bodies.any(other => other != body and stands_for(book.body_names, name, other))
 }

@@ -27,7 +27,7 @@ pub fn plan(edit book: Book, quest: Quest, party: [Character], asked: [Condition
       and is_winner(old book, quest, party, asked, stretch)
       and result == announce_stretch(old book, quest, party, asked, stretch)
       and book.advice.has(Advice {
-        names: party.map(person => person.name),
+        people_names: party.map(person => person.name),
         day: stretch.start,
         text: result,
       })
@@ -58,7 +58,7 @@ pub fn plan(edit book: Book, quest: Quest, party: [Character], asked: [Condition
     find_stretch(book, quest, party, asked) else return no_stretch(quest) + tally(book, asked)
 
   advice = Advice {
-    names: party.map(person => person.name),
+    people_names: party.map(person => person.name),
     day: stretch.start,
     text: announce_stretch(book, quest, party, asked, stretch),
   }
@@ -82,7 +82,7 @@ fn announce_stretch(
   asked: [Condition],
   stretch: Stretch,
 ) -> Text {
-  names = party.map(person => person.name)
+  people_names = party.map(person => person.name)
   heading: List<Text> = ["Day"]
   rows = quest.days_from(stretch.start).map(
     day => [book.show(day)] + party.map(person => cell(prospect(book, person, day, quest.topic)))
@@ -90,11 +90,11 @@ fn announce_stretch(
 
   proviso = if asked.is_empty() { "" } else { ", and meets every condition: {wordings(asked)}" }
   paragraph(
-    "The {quest.aim} time for {names.join(" and ")} to begin {quest.length.with_noun("day")} of "
+    "The {quest.aim} time for {people_names.join(" and ")} to begin {quest.length.with_noun("day")} of "
       + "{quest.topic} is {book.show(stretch.start)}."
   )
     + paragraph("It scores {stretch.score}{proviso}.", indent: 2)
-    + columns([heading + names] + rows)
+    + columns([heading + people_names] + rows)
     + paragraph("A + promises well for {quest.topic}, and a - warns of it.", indent: 2)
 }
 

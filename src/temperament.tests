@@ -89,7 +89,7 @@ test "after any renamings, charts and matches read as they did, but for the bodi
     _ = attempt.make(edit book)
     var expected = copy template
     for index, body in book.sky.bodies {
-      expected = expected.replace("<{index}>", book.names.of(body.first_name))
+      expected = expected.replace("<{index}>", book.body_names.of(body.first_name))
     }
 
     expect unwrapped(session(edit book, lines)) == expected

@@ -27,7 +27,7 @@ pub fn dangerous_week(edit book: Book, person: Character, asked: [Condition]) ->
       book.today < advice.day <= book.today + 354
         and threatens(old book, person, asked, advice.day)
         and every day in advice.day..advice.day + 7 { is_settled(book, [person], asked, day) }
-        and advice.names == [person.name]
+        and advice.people_names == [person.name]
         and advice.text.starts_with(announce_week(old book, person, advice.day))
         and result.starts_with(advice.text)
     }
@@ -46,7 +46,7 @@ pub fn dangerous_week(edit book: Book, person: Character, asked: [Condition]) ->
     text.add(paragraph("Each day meets every condition: {wordings(asked)}.", indent: 2))
   }
 
-  advice = Advice { names: [person.name], day: start, text }
+  advice = Advice { people_names: [person.name], day: start, text }
   week = week_from(start)
   stand_by(edit book, advice, concerned, week)
   with_forecasts(book, advice, concerned, week)
