@@ -13,7 +13,7 @@ import ./search { coming_year }
 // Nothing that she's told can change these people's luck on this day, or whether it meets a
 // condition.
 pub spec fn is_settled(book: Book, people: [Character], asked: [Condition], day: Day) -> Bool {
-  every person in people { book.is_settled(person, day) }
+  every person in people { book.has_forecast(person, day) }
     and every condition in asked { condition.fact.is_settled(book, day) }
 }
 
@@ -35,7 +35,7 @@ pub fn stand_by(edit book: Book, advice: Advice, people: [Character], days: [Day
   claim book.advice.has(advice)
   claim succeeds
   claim every person in people {
-    every day in days { book.is_settled(person, day) }
+    every day in days { book.has_forecast(person, day) }
   }
 
   // What she writes is what she went by. Forecasts are kept by name, so this takes distinct names.
@@ -82,7 +82,7 @@ pub fn stand_by(edit book: Book, advice: Advice, people: [Character], days: [Day
 // The advice, and then the forecasts that she kept for it.
 pub fn with_forecasts(book: Book, advice: Advice, people: [Character], days: [Day]) -> Text {
   proved require every person in people {
-    every day in days { book.is_settled(person, day) }
+    every day in days { book.has_forecast(person, day) }
   }
 
   claim result.starts_with(advice.text)

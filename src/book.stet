@@ -183,9 +183,9 @@ pub fn Book.keep_account(edit self, take account: Account) {
   @accounts.push(account)
 }
 
-// Nothing that she's told can change this person's luck on this day. That takes a forecast, since
-// until then a lesson or a corrected birthday could.
-pub spec fn Book.is_settled(self, person: Character, day: Day) -> Bool {
+// Once this holds, nothing that she's told can change this person's luck on this day. Until then, a
+// lesson or a corrected birthday could.
+pub spec fn Book.has_forecast(self, person: Character, day: Day) -> Bool {
   @forecast_for(person.name, day) is not none
 }
 
@@ -193,7 +193,7 @@ pub spec fn Book.is_settled(self, person: Character, day: Day) -> Bool {
 // before they're born.
 pub fn Book.luck(self, person: Character, day: Day) -> Luck? {
   // In either case, the weights don't come into it.
-  claim if @is_settled(person, day) or day < person.birthday {
+  claim if @has_forecast(person, day) or day < person.birthday {
     result == @forecast_for(person.name, day)?.luck
   }
 

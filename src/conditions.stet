@@ -51,7 +51,7 @@ pub spec fn all_hold(conditions: [Condition], book: Book, day: Day) -> Bool {
 // or a birthday.
 pub spec fn Fact.is_settled(self, book: Book, day: Day) -> Bool {
   match self {
-    :luck(person, _) => book.is_settled(person, day)
+    :luck(person, _) => book.has_forecast(person, day)
     :in_month(_) | :on(_) | :after(_) | :before(_) => true
     :in_sign(_, _) | :retrograde(_) | :phase(_, _) | :angle(_, _, _) => true
   }

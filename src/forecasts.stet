@@ -55,7 +55,7 @@ pub fn forecast(edit book: Book, person: Character, day: Day) -> Text {
 pub fn write_down(edit book: Book, person: Character, day: Day) {
   proved require person.birthday <= day
 
-  claim book.follows(old book) and book.is_settled(person, day)
+  claim book.follows(old book) and book.has_forecast(person, day)
 
   // Writing it down changes nobody's luck or prospects, so the advice that led to it stays true.
   claim every other: Character {

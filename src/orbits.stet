@@ -37,24 +37,24 @@ pub fn Orbit.looping(wheel: Wheel, epicycle: Wheel) -> Orbit {
 // Where a saved orbit puts its body, in seconds of arc. A book holds its orbits but not this
 // arithmetic, so to change it would move the sky of every old book. It shares nothing with the code
 // below, which is checked against it.
-spec fn settled_place(orbit: Orbit, day: Int) -> Int {
-  mean = settled_turn(orbit.wheel, day)
-  anomaly = (settled_turn(orbit.epicycle, day) - mean).floor_mod(1_296_000)
-  (mean + settled_swing(orbit.swing, anomaly)).floor_mod(1_296_000)
+spec fn formula_place(orbit: Orbit, day: Int) -> Int {
+  mean = formula_turn(orbit.wheel, day)
+  anomaly = (formula_turn(orbit.epicycle, day) - mean).floor_mod(1_296_000)
+  (mean + formula_swing(orbit.swing, anomaly)).floor_mod(1_296_000)
 }
 
-spec fn settled_turn(wheel: Wheel, day: Int) -> Int {
+spec fn formula_turn(wheel: Wheel, day: Int) -> Int {
   (wheel.start * 3600 + day.floor_mod(wheel.period) * 1_296_000 / wheel.period) % 1_296_000
 }
 
-spec fn settled_swing(swing: Int, anomaly: Int) -> Int {
+spec fn formula_swing(swing: Int, anomaly: Int) -> Int {
   arch = (anomaly % 648_000) * (648_000 - anomaly % 648_000)
   size = swing * 16 * arch / (5 * 648_000 * 648_000 - 4 * arch)
   if anomaly < 648_000 { size } else { -size }
 }
 
 pub fn Orbit.degree(self, day: Day) -> Degree uses nothing {
-  claim result == settled_place(self, day) / 3600
+  claim result == formula_place(self, day) / 3600
 
   @longitude(day) / seconds_in_degree
 }
@@ -63,7 +63,7 @@ pub fn Orbit.degree(self, day: Day) -> Degree uses nothing {
 pub fn Orbit.is_retrograde(self, day: Day) -> Bool uses nothing {
   claim result
     == (0
-      < (settled_place(self, day - 1) - settled_place(self, day)).floor_mod(1_296_000)
+      < (formula_place(self, day - 1) - formula_place(self, day)).floor_mod(1_296_000)
       < 648_000)
 
   (@longitude(day) - @longitude(day - 1)).floor_mod(circle) > half_circle

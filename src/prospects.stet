@@ -28,7 +28,7 @@ pub proof fn prospect_is_settled(
   day: Day,
   topic: Topic,
 ) {
-  require later.follows(book), book.is_settled(person, day)
+  require later.follows(book), book.has_forecast(person, day)
 
   claim later.forecast_for(person.name, day) == book.forecast_for(person.name, day)
   claim prospect(later, person, day, topic) == prospect(book, person, day, topic)
