@@ -48,6 +48,8 @@ fn looks_at_angle(book: Book, day: Day, one: Str, aspect: Str, other: Str) -> Bo
   is_angle(row_for(book, one, day).degree, aspect, row_for(book, other, day).degree)
 }
 
+pub fn when(examples: [Example]) -> Text { "when " + examples.map(each => each.wording).join(", ") }
+
 // Asks to give one of the bodies a word that is, was or could be some body's name or title.
 pub data Attempt { body: u8, word: u8, is_shouted: Bool }
 
