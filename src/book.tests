@@ -26,31 +26,6 @@ test "someone with a forecast stays, even if the file was edited to give them a 
   expect book == before
 }
 
-test "a stretch counts an old book's forecasts as she wrote them" {
-  var book = learned_book()
-  expect tell(edit book, "worst 4 days of wealth for Mira when starting tomorrow") == """
-    The worst time for Mira to begin 4 days of wealth is 10 Frostwake 1000.
-      It scores 5, and meets every condition: starting tomorrow.
-      Day                Mira
-      10 Frostwake 1000  good +
-      11 Frostwake 1000  mixed -
-      12 Frostwake 1000  good
-      13 Frostwake 1000  good +
-      A + promises well for wealth, and a - warns of it.
-
-    """
-  expect tell(edit book, "forecast Mira 1000-1-11") == """
-    Mira, 11 Frostwake 1000: a mixed day.
-      Travel: A wrong turning leads to the right door.
-        (Morune at 10° is conjunct birth Ishoth at 10°)
-      Wealth: Lend nothing that you hope to see again.
-        (Thesoth at 27° is square birth Quilira at 119°)
-      Secrets: A lock has been left unturned.
-        (Quilira at 47° is sextile birth Kesai at 103°)
-
-    """
-}
-
 test "an old book's bodies can be renamed, and keep their lessons and their marks" {
   var book = learned_book()
   line = "worst 4 days of wealth for Mira when starting tomorrow"

@@ -1,6 +1,6 @@
 // Reads her printed words as a doubting user would. Her code is checked against these readings, so
 // keep them apart from it, however alike they look.
-import ./book { Book }
+import ./book { Book, Character }
 import ./calendar { Day }
 import ./helpers { tell, typed }
 import ./lore { Topic }
@@ -120,4 +120,18 @@ pub fn as_printed(text: Str, topic: Topic) -> Prospect {
   is_promise = promises(topic).lines().has(words)
   expect is_promise != warnings(topic).lines().has(words)
   Prospect { luck, mark: if is_promise { :fair } else { :ill } }
+}
+
+// A slow model of the score, which goes by the words of the forecasts that she would give.
+pub fn printed_score(book: Book, party: [Character], topic: Topic, day: Day) -> Int {
+  var scratch = copy book, total = 0
+  for person in party {
+    said = as_printed(tell(edit scratch, "forecast {person.name} {typed(day)}"), topic)
+    if said.luck == :good { total += 1 }
+    if said.luck == :bad { total -= 1 }
+    if said.mark == :fair { total += 2 }
+    if said.mark == :ill { total -= 2 }
+  }
+
+  total
 }
