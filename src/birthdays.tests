@@ -1,5 +1,28 @@
 import json
+import unicode
 import ./helpers { new_book, session, tell }
+
+test "a character can be entered, corrected and forgotten, in any letter case" {
+  var book = new_book()
+  _ = tell(edit book, "born Élin  of the Fens 974-3-17\nborn Tobin 2 Frostwane -40")
+  expect tell(edit book, "born élin of the fens 975-3-17").starts_with("Corrected")
+  expect book.characters.map(person => person.birthday) == [-40 * 360 + 1, 975 * 360 + 76]
+  _ = tell(edit book, "forget ÉLIN OF THE FENS")
+  expect tell(edit book, "people") == "  Tobin  born 2 Frostwane -40\n"
+}
+
+test "a birthday that she refuses changes nothing" {
+  (line, complaint) = each(
+    ("born Mira 974-2-31", "a name and a birthday"),
+    ("born 974-2-1", "I need a name"),
+    ("born Salt and Pepper 974-2-1", "A name can't"),
+    ("born Jam Tomorrow 974-2-1", "A name can't"),
+  )
+
+  var book = new_book()
+  expect tell(edit book, line).contains(complaint)
+  expect book == new_book()
+}
 
 test "an on before the date isn't part of the name" {
   var book = new_book(7)
@@ -148,4 +171,55 @@ test "a correction names everyone it replaced, even if the file was edited to ho
       That replaces Mira, born 17 Seedwake 974.
 
     """
+}
+
+test "a birthday stays once she has made a forecast from it" {
+  var book = new_book()
+  _ = tell(edit book, "born Mira 974-3-17\nforecast")
+  before = copy book
+  expect tell(edit book, each("forget mira", "born MIRA 975-1-1")).contains("in ink")
+  expect book == before
+}
+
+test "the second person in a forecast for everyone is in ink too" {
+  var book = new_book(7)
+  all = tell(edit book, "born Mira 974-3-17\nborn Tobin 971-11-2\nforecast")
+  expect tell(edit book, each("born Tobin 972-1-1", "forget Tobin"))
+    == "I have made forecasts for Tobin, so that name and birthday are in ink.\n"
+  expect tell(edit book, "history Tobin") == all.cut_text("\n\n").1
+}
+
+test "just those who have been shown a forecast are in ink, however they came by it" {
+  var book = new_book(7)
+  _ = tell(edit book, "born Mira 974-3-17\nborn Élin 971-11-2\nborn Pip 990-5-5")
+  shown = tell(edit book, "forecast Pip 995-1-1") + tell(
+    edit book,
+    each(
+      "forecast",
+      "forecast Élin tomorrow",
+      "forecast Mira 980-1-1",
+      "wedding Mira and Élin",
+      "lucky Mira when not bad for Élin",
+      "danger Élin",
+    ),
+  )
+
+  _ = tell(edit book, each("today", "next 400", "today 900-1-1", "happened Pip 995-1-1 bad"))
+  for name in ["Mira", "Élin", "Pip"] {
+    has_forecast = shown.lines().any(line => line.starts_with("{name}, "))
+    for line in ["forget {name}", "born {name} 950-1-1", "born {unicode.lower(name)} 950-1-1"] {
+      var after = copy book
+      expect tell(edit after, line).contains("in ink") == has_forecast
+      expect (after == book) == has_forecast
+    }
+  }
+}
+
+test "someone with a forecast stays, even if the file was edited to give them a namesake" {
+  var book = new_book()
+  _ = tell(edit book, "born Myra 970-1-1\nborn Mira 974-3-17\nforecast Mira")
+  book = json.decode_saved<Book>(json.encode(book).replace("Myra", "MIRA"))
+  before = copy book
+  expect tell(edit book, each("forget Mira", "born Mira 975-1-1")).contains("in ink")
+  expect book == before
 }

@@ -17,15 +17,6 @@ test "an old book has the skies, the history and the lessons that it always had"
   }
 }
 
-test "someone with a forecast stays, even if the file was edited to give them a namesake" {
-  var book = new_book()
-  _ = tell(edit book, "born Myra 970-1-1\nborn Mira 974-3-17\nforecast Mira")
-  book = json.decode_saved<Book>(json.encode(book).replace("Myra", "MIRA"))
-  before = copy book
-  expect tell(edit book, each("forget Mira", "born Mira 975-1-1")).contains("in ink")
-  expect book == before
-}
-
 test "an old book's bodies can be renamed, and keep their lessons and their marks" {
   var book = learned_book()
   line = "worst 4 days of wealth for Mira when starting tomorrow"
@@ -44,4 +35,22 @@ test "an old book's bodies can be renamed, and keep their lessons and their mark
       Falai, the Bride, is now called Thesoth.
     I foretold Mira a mixed day, and it was good.
     """)
+}
+
+// A saved book holds its orbits, but not the arithmetic. If this fails, old books' skies have
+// moved.
+test "the sky of a known date is as it always was" {
+  var book = new_book(7)
+  expect tell(edit book, "sky 974-3-17") == """
+    The sky on 17 Seedwake 974:
+      Ishara   the sun             76°  in the Laughing Key
+      Haliel   the great moon     201°  in the Drowned Well    waxing
+      Druara   the Wrecker         58°  in the Laughing Key
+      Eskai    the Butcher         28°  in the Silver Bell
+      Orrara   the Tax Collector  162°  in the Sleeping Anvil
+      Quileth  the Bride           29°  in the Silver Bell
+      Ulmoth   the Gravedigger    123°  in the Iron Mask
+      Falion   the Whisperer      102°  in the Crooked Moth
+
+    """
 }

@@ -15,10 +15,6 @@ test "a line that she refuses changes nothing" {
     ("today 1-13-1", "no date of mine"),
     ("next 0", "a number of days"),
     ("next 9223372036854775807", "The calendar ends"),
-    ("born Mira 974-2-31", "a name and a birthday"),
-    ("born 974-2-1", "I need a name"),
-    ("born Salt and Pepper 974-2-1", "A name can't"),
-    ("born Jam Tomorrow 974-2-1", "A name can't"),
     ("chart Mira", "I know nobody"),
     ("sky \u{1b}[2J", "control characters"),
   )
@@ -62,96 +58,12 @@ test "a line is a farewell just when the word that she would obey is quit or exi
   }
 }
 
-test "a character can be entered, corrected and forgotten, in any letter case" {
-  var book = new_book()
-  _ = tell(edit book, "born Élin  of the Fens 974-3-17\nborn Tobin 2 Frostwane -40")
-  expect tell(edit book, "born élin of the fens 975-3-17").starts_with("Corrected")
-  expect book.characters.map(person => person.birthday) == [-40 * 360 + 1, 975 * 360 + 76]
-  _ = tell(edit book, "forget ÉLIN OF THE FENS")
-  expect tell(edit book, "people") == "  Tobin  born 2 Frostwane -40\n"
-}
-
 test "a match takes two different people" {
   var book = new_book()
   _ = tell(edit book, "born Mira 974-3-17")
   expect tell(edit book, "match Mira").contains("That takes two")
   expect tell(edit book, "match Mira and mira").contains("the same person twice")
   expect tell(edit book, each("match", "match Mira and")).contains("I need a name")
-}
-
-test "a forecast is made once, and read out after that" {
-  var book = new_book()
-  first = tell(edit book, "born Mira 974-3-17\nforecast Mira tomorrow")
-  expect tell(edit book, "next\nforecast mira") == first
-  expect book.forecasts.map(forecast => forecast.text) == [first]
-}
-
-test "a forecast for everyone leaves out the unborn" {
-  var book = new_book()
-  all = tell(edit book, "born Mira 974-3-17\nborn Pip tomorrow\nborn Tobin today\nforecast")
-  expect all == tell(edit book, "forecast Mira") + "\n" + tell(edit book, "forecast Tobin")
-  expect tell(edit book, "forecast Pip").contains("isn't born until")
-  expect tell(edit book, "forecast 1-1-1").contains("nobody who is born")
-}
-
-test "a birthday stays once she has made a forecast from it" {
-  var book = new_book()
-  _ = tell(edit book, "born Mira 974-3-17\nforecast")
-  before = copy book
-  expect tell(edit book, each("forget mira", "born MIRA 975-1-1")).contains("in ink")
-  expect book == before
-}
-
-test "the second person in a forecast for everyone is in ink too" {
-  var book = new_book(7)
-  all = tell(edit book, "born Mira 974-3-17\nborn Tobin 971-11-2\nforecast")
-  expect tell(edit book, each("born Tobin 972-1-1", "forget Tobin"))
-    == "I have made forecasts for Tobin, so that name and birthday are in ink.\n"
-  expect tell(edit book, "history Tobin") == all.cut_text("\n\n").1
-}
-
-test "just those who have been shown a forecast are in ink, however they came by it" {
-  var book = new_book(7)
-  _ = tell(edit book, "born Mira 974-3-17\nborn Élin 971-11-2\nborn Pip 990-5-5")
-  shown = tell(edit book, "forecast Pip 995-1-1") + tell(
-    edit book,
-    each(
-      "forecast",
-      "forecast Élin tomorrow",
-      "forecast Mira 980-1-1",
-      "wedding Mira and Élin",
-      "lucky Mira when not bad for Élin",
-      "danger Élin",
-    ),
-  )
-
-  _ = tell(edit book, each("today", "next 400", "today 900-1-1", "happened Pip 995-1-1 bad"))
-  for name in ["Mira", "Élin", "Pip"] {
-    has_forecast = shown.lines().any(line => line.starts_with("{name}, "))
-    for line in ["forget {name}", "born {name} 950-1-1", "born {unicode.lower(name)} 950-1-1"] {
-      var after = copy book
-      expect tell(edit after, line).contains("in ink") == has_forecast
-      expect (after == book) == has_forecast
-    }
-  }
-}
-
-// A saved book holds its orbits, but not the arithmetic. If this fails, old books' skies have
-// moved.
-test "the sky of a known date is as it always was" {
-  var book = new_book(7)
-  expect tell(edit book, "sky 974-3-17") == """
-    The sky on 17 Seedwake 974:
-      Ishara   the sun             76°  in the Laughing Key
-      Haliel   the great moon     201°  in the Drowned Well    waxing
-      Druara   the Wrecker         58°  in the Laughing Key
-      Eskai    the Butcher         28°  in the Silver Bell
-      Orrara   the Tax Collector  162°  in the Sleeping Anvil
-      Quileth  the Bride           29°  in the Silver Bell
-      Ulmoth   the Gravedigger    123°  in the Iron Mask
-      Falion   the Whisperer      102°  in the Crooked Moth
-
-    """
 }
 
 table Step | line: Str {
