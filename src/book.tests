@@ -1,5 +1,4 @@
-import ./helpers { learned_book, new_book, tell }
-import ./printed { as_written }
+import ./helpers { new_book, tell }
 
 // A book that an earlier version saved, and what that version replied to each line after a "> ". On
 // those dates, each body is at home, each planet is retrograde and both moons show every phase.
@@ -15,26 +14,6 @@ test "an old book has the skies, the history and the lessons that it always had"
     (line, reply) = exchange.cut('\n')
     expect tell(edit book, line) == reply
   }
-}
-
-test "an old book's bodies can be renamed, and keep their lessons and their marks" {
-  var book = learned_book()
-  line = "worst 4 days of wealth for Mira when starting tomorrow"
-  stretch = tell(edit book, line)
-  history = tell(edit book, "history")
-
-  // Two of them trade names.
-  _ = tell(edit book, "rename Falai to Spare\nrename Thesoth to Falai\nrename Spare to Thesoth")
-  book = json.decode_saved<Book>(json.encode(book))
-  expect tell(edit book, "lessons").lines()[1..] == ["  2  Thesoth's trines"]
-  expect tell(edit book, line) == stretch
-  expect as_written(tell(edit book, "history")) == history
-  expect tell(edit book, "history").contains("""
-        (Orrira at 19° is sextile birth Orrira at 78°)
-      Thesoth, the dark moon, is now called Falai.
-      Falai, the Bride, is now called Thesoth.
-    I foretold Mira a mixed day, and it was good.
-    """)
 }
 
 // A saved book holds its orbits, but not the arithmetic. If this fails, old books' skies have

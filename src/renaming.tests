@@ -1,8 +1,11 @@
+// What `rename` takes and refuses, and what a new name changes and leaves alone. The lines that
+// follow a kept forecast are tested with their code, in old_names.tests.
+import json
 import ./drawn { Attempt, words_to_try }
-import ./helpers { new_book, read_conditions, session, tell }
+import ./helpers { learned_book, new_book, read_conditions, session, tell, typed }
 import ./lore { Topic }
 import ./omens { Luck }
-import ./printed { as_written }
+import ./printed { as_written, unwrapped }
 
 test "she uses and takes the new name, and no longer takes the old one" {
   var book = new_book(7)
@@ -410,4 +413,181 @@ test "renaming at any point changes no verdict, mark, lesson or recommendation" 
   expect tell(edit renamed, stretch) == tell(edit plain, stretch)
   lucky = "lucky Mira when moon at home"
   expect tell(edit renamed, lucky).lines()[0] == tell(edit plain, lucky).lines()[0]
+}
+
+// Gives each body its first name and a Q.
+fn rename_all(edit book: Book) {
+  for body in copy book.sky.bodies { book.rename(body, "{body.first_name}Q") }
+}
+
+test "she says just what she would have said, with the new name wherever she names a body" (
+  seed: Int,
+) {
+  var plain = new_book(seed)
+  _ = tell(edit plain, "born Mira 974-3-17\nborn Tobin 971-11-2\nforecast\nhappened Mira bad\nnext")
+  var renamed = copy plain
+  rename_all(edit renamed)
+  for line in [
+    "world",
+    "sky",
+    "chart Mira",
+    "match Mira and Tobin",
+    "forecast",
+    "happened Mira good",
+    "happened Tobin yesterday bad",
+    "lessons",
+    "wedding Mira and Tobin when moon waxing",
+    "wedding Mira and Tobin when in 1, in 2",
+    "danger Mira",
+    "best 3 days of love for Tobin",
+  ] {
+    var expected = unwrapped(tell(edit plain, line))
+    for body in plain.sky.bodies {
+      expected = expected.replace(body.first_name, "{body.first_name}Q")
+    }
+
+    expect unwrapped(tell(edit renamed, line)) == expected
+  }
+}
+
+test "a forecast that's in the book keeps the names that it was written with" {
+  var book = new_book(7)
+  forecast = tell(edit book, "born Mira 974-3-17\nforecast Mira")
+  history = tell(edit book, "happened Mira bad\nlucky Mira when moon full\nhistory")
+  rename_all(edit book)
+  expect as_written(tell(edit book, "forecast Mira")) == forecast
+  expect as_written(tell(edit book, "history")) == history
+}
+
+test "she doesn't blame what her forecast cited by an earlier name" {
+  var book = new_book(12)
+  forecast = tell(edit book, "born Mira 974-3-17\ntoday 1000-1-14\nforecast")
+  expect forecast.contains("(Morune at 13° is square birth Kesai at 103°)")
+  rename_all(edit book)
+  expect tell(edit book, "happened Mira bad secrets")
+    .contains("(MoruneQ at 13° is square birth FalaiQ at 100°)")
+}
+
+test "a stretch's marks stay, whatever the bodies were called when each forecast was made" {
+  var book = new_book(7)
+  _ = tell(edit book, "born Mira 974-3-17\nforecast Mira 1000-1-2")
+  rename_all(edit book)
+  line = "best 3 days of health for Mira when starting tomorrow"
+  reply = tell(edit book, line)
+  expect unwrapped(reply).contains("1000 bad - 3 Frostwane 1000 good + 4 Frostwane 1000 good +")
+  for index, body in copy book.sky.bodies { book.rename(body, "X".repeat(index + 1)) }
+  expect tell(edit book, line) == reply
+}
+
+test "a new name neither turns an angle around nor makes her read another" {
+  var book = new_book(7)
+  expect session(edit book, """
+    born Mira 974-3-17
+    born Kes 975-3-8
+    rename moon to Lunara
+    rename Orrara to Aster
+    chart Mira
+    chart Kes
+    """)
+    == """
+      Entered: Mira, born 17 Seedwake 974 under the Laughing Key.
+
+      Entered: Kes, born 8 Seedwake 975 under the Laughing Key.
+
+      Haliel, the great moon, is now called Lunara.
+
+      Orrara, the Tax Collector, is now called Aster.
+
+      The birth chart of Mira, 17 Seedwake 974:
+        Ishara   the sun             76°  in the Laughing Key
+        Lunara   the great moon     201°  in the Drowned Well    waxing
+        Druara   the Wrecker         58°  in the Laughing Key
+        Eskai    the Butcher         28°  in the Silver Bell
+        Aster    the Tax Collector  162°  in the Sleeping Anvil
+        Quileth  the Bride           29°  in the Silver Bell
+        Ulmoth   the Gravedigger    123°  in the Iron Mask
+        Falion   the Whisperer      102°  in the Crooked Moth
+      Temperament:
+        Mira is ingenious, but no respecter of locks.
+          (Ishara at 76° is in the Laughing Key)
+        In private, Mira longs to be asked the right question.
+          (Lunara at 201° is in the Drowned Well)
+        This is someone who lives on talk, news and open doors.
+          (in gale constellations: Ishara, Druara, Eskai, Quileth, Ulmoth)
+        Suspicion finds a quiet ally in a fear of want.
+          (Falion at 102° is sextile Aster at 162°)
+        A hot temper and tenderness are one and the same feeling.
+          (Eskai at 28° is conjunct Quileth at 29°)
+        Pride is forever tripping over a fear of want.
+          (Ishara at 76° is square Aster at 162°)
+
+      The birth chart of Kes, 8 Seedwake 975:
+        Ishara   the sun             67°  in the Laughing Key
+        Lunara   the great moon     189°  in the Drowned Well    waxing
+        Druara   the Wrecker         63°  in the Laughing Key    retrograde
+        Eskai    the Butcher        112°  in the Crooked Moth
+        Aster    the Tax Collector  300°  in the Salt Loom       retrograde
+        Quileth  the Bride           69°  in the Laughing Key
+        Ulmoth   the Gravedigger    153°  in the Sleeping Anvil
+        Falion   the Whisperer      115°  in the Iron Mask
+      Temperament:
+        Kes is ingenious, but no respecter of locks.
+          (Ishara at 67° is in the Laughing Key)
+        In private, Kes longs to be asked the right question.
+          (Lunara at 189° is in the Drowned Well)
+        This is someone who lives on talk, news and open doors.
+          (in gale constellations: Ishara, Druara, Quileth, Falion)
+        Homesickness comes easily, and brings tenderness with it.
+          (Lunara at 189° is trine Quileth at 69°)
+        Recklessness is forever tripping over melancholy.
+          (Druara at 63° is square Ulmoth at 153°)
+        Pride and tenderness are one and the same feeling.
+          (Ishara at 67° is conjunct Quileth at 69°)
+        What Kes hides best is recklessness.
+          (Druara at 63° is retrograde in the Laughing Key)
+
+      """
+}
+
+test "after any renamings, charts and matches read as they did, but for the bodies' names" (
+  seed: Int,
+  mira: Day,
+  tobin: Day,
+  attempts: [Attempt; 12],
+) {
+  var book = new_book(seed)
+  _ = tell(edit book, "born Mira {typed(mira)}\nborn Tobin {typed(tobin)}")
+  lines = "chart Mira\nchart Tobin\nmatch Mira and Tobin"
+  var template = unwrapped(session(edit book, lines))
+  for index, body in book.sky.bodies { template = template.replace(body.first_name, "<{index}>") }
+
+  for attempt in attempts {
+    _ = attempt.make(edit book)
+    var expected = copy template
+    for index, body in book.sky.bodies {
+      expected = expected.replace("<{index}>", book.body_names.of(body.first_name))
+    }
+
+    expect unwrapped(session(edit book, lines)) == expected
+  }
+}
+
+test "an old book's bodies can be renamed, and keep their lessons and their marks" {
+  var book = learned_book()
+  line = "worst 4 days of wealth for Mira when starting tomorrow"
+  stretch = tell(edit book, line)
+  history = tell(edit book, "history")
+
+  // Two of them trade names.
+  _ = tell(edit book, "rename Falai to Spare\nrename Thesoth to Falai\nrename Spare to Thesoth")
+  book = json.decode_saved<Book>(json.encode(book))
+  expect tell(edit book, "lessons").lines()[1..] == ["  2  Thesoth's trines"]
+  expect tell(edit book, line) == stretch
+  expect as_written(tell(edit book, "history")) == history
+  expect tell(edit book, "history").contains("""
+        (Orrira at 19° is sextile birth Orrira at 78°)
+      Thesoth, the dark moon, is now called Falai.
+      Falai, the Bride, is now called Thesoth.
+    I foretold Mira a mixed day, and it was good.
+    """)
 }
