@@ -29,69 +29,53 @@ None.
     renamed, but for the bodies' names.
 
 ## Other rules that a user would notice
-- In every world, a year has 12 months of 30 days. Each world has its own names for them.
-- An angle counts within 5° of exact, between the whole degrees that she prints.
+- Each world has its own names for the months.
+- An angle's 5° are counted between the whole degrees that she prints.
 - A moon is new within 15° of the sun, and full from 165° to 195° ahead of it. It's waxing from 16°
   to 164° ahead, and waning from 196° to 344°. These too are the whole degrees that she prints.
 - A forecast goes by the three most forceful omens that differ in body and topic. The day is good or
   bad if one side has more than twice the force of the other, and otherwise mixed.
 - Weights are shared by all of a book's characters. They affect forecasts and searches, and not
   temperaments or matches.
-- A day is forecast once for each person, and may be in the past. She stands by that verdict in
-  later searches, whatever she has learned since.
-- The coming year is the 360 days after today. A week is any 7 days in a row.
-- A wedding day is good for both, and the planet of love isn't retrograde.
-- A dangerous week has at least 4 bad days, and each of its days meets the conditions.
-- A stretch is 1 to 30 days in a row, wholly in the coming year. For each person named and each day,
-  a good forecast scores 1 and a bad one -1. Its line on the topic adds 2 if that line's omen is
-  fair, and takes away 2 if it's ill. A forecast already made counts as she wrote it, even in an
-  older book. The earliest stretch wins a tie.
-- A condition holds on every day of a stretch, or just on the first if it begins with "starting".
-  `starting DATE` fixes the first day. Only `best` and `worst` can read "starting". She can't read
-  "not starting ..." or "starting not DATE".
-- When no stretch fits, she writes nothing down, and counts the days of the coming year that meet
-  each condition, whether or not it begins with "starting".
+- A day is forecast once for each person, and may be in the past. Later searches go by that
+  forecast's verdict and marks, whatever she has learned since.
+- A week is any 7 days in a row. A week or a stretch lies wholly in the coming year.
+- She can't read "not starting ..." or "starting not DATE".
+- When no stretch fits, she counts the days of the coming year that meet each condition, whether or
+  not it begins with "starting".
 - `best` and `worst` refuse a line whose words up to "for" are wrong, before anything else in it.
   Otherwise they refuse what `lucky` does, in its words.
-- A recommendation or a warning comes with its daily forecasts, which are kept like any others.
-  Someone who is named only in a condition, as in "good for Pip", gets them too, for every day. A
-  stretch's forecasts are kept without being printed, and only the party is scored and shown.
+- A recommendation or a warning prints its daily forecasts, including those of someone who is named
+  only in a condition. A stretch scores and shows only the party.
 - A stretch is in each party member's history, at its first day.
 - The same recommendation, given twice word for word, is kept once.
 - When a day went as she forecast, she takes the credit and changes no weight.
-- For a miss, she blames an omen of a kind that she didn't go by. Only if none fits does she blame
-  an uncited angle of a kind that she did. Either way, she picks by the topic named and then by
-  force.
+- Among the omens that she may blame for a miss, she takes a kind that she didn't go by first. Then
+  she picks by the topic named, and then by force.
 - A planet's being retrograde and its being at home are two influences with one citation. If a
   forecast has that citation, she blames neither for its miss.
 - A condition can name a body by the title that `sky` prints, with or without "the", in any letter
   case. "moon" alone is the great moon. She lists each condition as it was typed.
 - `rename BODY to NAME` splits at the first "to", and takes a body as a condition does. From then on
-  she spells the name as it was typed. Conditions and `rename` take it in any letter case, and no
-  longer take the old one.
+  she spells the name as it was typed. Conditions and `rename` take it in any letter case, and
+  `rename` no longer takes the old one.
 - A body's new name is one word of 1 to 20 letters, from A to Z. It can't be a word that a condition
   would read as another body of this sky, or after, and, before, for, in, is, not, starting, the, to
   or when. A name that another body has given up is free.
 - `rename` refuses a missing part first, then an unknown body, then a name's form, and then a name
-  that's taken. A refusal changes nothing.
-- A forecast, a recommendation or an account that's in the book keeps the names that it was written
-  with, even when she reads it out again. Its citations go on meaning the bodies that had those
-  names then, so renaming changes no mark, and nothing that she may blame.
+  that's taken.
+- A kept forecast's citations go on meaning the bodies that had those names when it was written.
 - Wherever she prints a forecast, each body that it cites gets one line after it if its name now
   differs from the name there, even just in letter case. The lines are indented two spaces, in the
   order of `world`, and come before any account of that day. They aren't saved.
 - A birth chart reads each angle from the body whose name sorted first when the sky was made.
 - A condition that she can't read, such as one with a title that this sky lacks, refuses the whole
   search.
-- She accounts only for a day that she forecast and that has come, and only once.
 - She makes no forecast for a day before a birthday.
-- She refuses a search that names anyone born after today, even in a condition with "not". She names
-  the first such person on the line, and writes nothing down.
-- `born` drops one "on", in any letter case, that stands as a word just before the date.
-- Names ignore letter case. A name can't end in a date, or hold a comma, a colon, "and" or "when".
+- She refuses a search for someone born after today even if they're only in a condition with "not".
+  She names the first such person on the line.
+- A person's name can't end in a date, or hold a comma, a colon, "and" or "when".
 - Years run from -999,999,999 to 999,999,999, with a year 0.
 - Any line that she can read whose first word is quit or exit, in any letter case, ends the session.
-- Whenever she creates a book, she prints "Starting a new book: PATH" on standard error, before the
-  greeting. PATH is as I gave it, or horoscopes.json.
 - A line that she refuses gets a reply, and the session goes on. A book that can't be read or saved,
   or a `--seed` that isn't the book's, ends the program with exit code 1.
