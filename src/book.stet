@@ -13,8 +13,7 @@ pub data Character { name: Text, birthday: Day }
 // `key` is a name's `unicode.name_key`, which is the same for all its spellings.
 fn Character.answers_to(self, key: Str) -> Bool { unicode.name_key(@name) == key }
 
-// `text` is exactly what she said, and `body_names` is what the bodies were called when she said
-// it.
+// `text` is exactly what she said, and `body_names` is what the bodies were called then.
 pub data Forecast {
   name: Text,
   day: Day,

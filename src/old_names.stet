@@ -50,7 +50,9 @@ fn with_renaming_lines(book: Book, kept: Forecast, renamed: [Body], omens: [Omen
 }
 
 fn renaming_line(book: Book, kept: Forecast, body: Body) -> Text {
-  "  {describe_renaming(body, kept.body_names.of(body.first_name), book.body_names.of(body.first_name))}\n"
+  old_name = kept.body_names.of(body.first_name)
+  new_name = book.body_names.of(body.first_name)
+  "  {describe_renaming(body, old_name, new_name)}\n"
 }
 
 spec fn explains_bodies(book: Book, kept: Forecast, omen: Omen, reply: Str) -> Bool {
